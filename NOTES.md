@@ -1,0 +1,18 @@
+# Notes
+
+## Open questions about the spec
+- **What is an upset?** The spec doesn't say. Here it's a win over a team with a better (lower)
+  seed. The bonus depends on the team that's really beaten, not on the one that the sheet named.
+- **May results be entered out of order?** Here they may not. A result is refused until both teams
+  have been entered as reaching that match, so a mistyped name can't knock out a whole group.
+- **Do the picks use the results so far?** Here they do: the sheet is the best one given all that's
+  known, and its expected score includes the matches that are over.
+
+## Rules that must always hold
+1. The title chances add up to exactly one.
+2. A team that's been knocked out has no chance of the title.
+3. Every chance is exact. It's rounded only when it's printed.
+4. A result between teams that could not have met is refused.
+5. The recommended sheet never advances a team that it picked to lose earlier.
+6. No other sheet has a higher expected score.
+7. Entering a result never loses anything that was in my file.
