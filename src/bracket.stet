@@ -96,3 +96,95 @@ pub fn draw(slots: [Bool], wins_needed: [WinsNeeded], first: Team = 0) -> Bracke
     end,
   })
 }
+
+// Some match that the team played in was won by its rival.
+pub spec fn has_lost(bracket: Bracket, team: Team) -> Bool {
+  claim if result { bracket.has(team) }
+  claim if bracket.winner() is some(winner) { result == (bracket.has(team) and team != winner) }
+
+  :winner_of(decider) = bracket else return false
+  played = decider.upper.winner() == team or decider.lower.winner() == team
+  (played and decider.winner is some(winner) and winner != team)
+    or has_lost(decider.upper, team)
+    or has_lost(decider.lower, team)
+}
+
+// The two teams have both reached the same match, and it isn't over.
+pub spec fn are_playing(bracket: Bracket, one: Team, other: Team) -> Bool {
+  claim if result { one != other }
+  claim if result {
+    bracket.has(one) and bracket.has(other) and bracket.winner() is none
+  }
+
+  :winner_of(decider) = bracket else return false
+  above = decider.upper.winner()
+  below = decider.lower.winner()
+  meet_here = (above == one and below == other) or (above == other and below == one)
+  (meet_here and decider.winner is none)
+    or are_playing(decider.upper, one, other)
+    or are_playing(decider.lower, one, other)
+}
+
+pub fn Bracket.is_out(self, team: Team) -> Bool {
+  claim result == has_lost(self, team)
+
+  :winner_of(decider) = self else return false
+  if not @has(team) { return false }
+  if decider.winner is some(winner) { return winner != team }
+  decider.upper.is_out(team) or decider.lower.is_out(team)
+}
+
+// A result is of one game, or of a whole series whatever its score.
+pub type Extent = game | series
+
+pub data Result { winner: Team, loser: Team, extent: Extent }
+
+pub type Refusal =
+  | same_team
+  | already_out(Team)
+  | not_there_yet(Team, Round)  // The two can only meet in this round, which one has yet to reach.
+
+// Enters a real result, and returns the round that it belongs to.
+pub fn Bracket.record(edit self, real: Result) -> Round {
+  require @has(real.winner) and @has(real.loser)
+
+  claim succeeds == are_playing(old self, real.winner, real.loser)
+  claim if fails { self == old self }
+
+  // No team plays itself, or plays on after it's been knocked out.
+  claim if succeeds {
+    real.winner != real.loser
+      and not has_lost(old self, real.winner)
+      and not has_lost(old self, real.loser)
+  }
+
+  // A result can only knock out its loser, and a whole series always does.
+  claim every team: Team {
+    if team != real.loser { has_lost(self, team) == has_lost(old self, team) }
+  }
+
+  claim if succeeds and real.extent == :series { has_lost(self, real.loser) }
+
+  claim @first() == (old self).first() and @end() == (old self).end()
+  claim every round: Round { @ends_before(round) == (old self).ends_before(round) }
+
+  if real.winner == real.loser { fail Refusal.same_team }
+  if @is_out(real.winner) { fail Refusal.already_out(real.winner) }
+  if @is_out(real.loser) { fail Refusal.already_out(real.loser) }
+
+  :winner_of(decider) = edit self else panic("two teams have a match above them")
+  match (decider.upper.has(real.winner), decider.upper.has(real.loser)) {
+    (true, true) => return decider.upper.record(real)
+    (false, false) => return decider.lower.record(real)
+    else => {}
+  }
+
+  above = min(real.winner, real.loser)
+  below = max(real.winner, real.loser)
+  if decider.upper.winner() != above { fail Refusal.not_there_yet(above, decider.round) }
+  if decider.lower.winner() != below { fail Refusal.not_there_yet(below, decider.round) }
+
+  edit needs = if real.winner == above { decider.upper_needs } else { decider.lower_needs }
+  if real.extent == :game and needs > 1 { needs -= 1 } else { decider.winner = real.winner }
+  decider.round
+}
