@@ -111,7 +111,10 @@ pub spec fn has_lost(bracket: Bracket, team: Team) -> Bool {
 
 // The two teams have both reached the same match, and it isn't over.
 pub spec fn are_playing(bracket: Bracket, one: Team, other: Team) -> Bool {
-  claim if result { one != other }
+  claim if result {
+    one != other and not has_lost(bracket, one) and not has_lost(bracket, other)
+  }
+
   claim if result {
     bracket.has(one) and bracket.has(other) and bracket.winner() is none
   }
