@@ -1,0 +1,55 @@
+// Splits a pool's file into sections, rows and cells.
+import unicode
+
+pub type Section = bracket | rounds | chances | results
+
+// A row has at least one cell, and its last cell isn't blank.
+pub data Row { section: Section, line: Size, cells: List<Text> } where cells.size > 0
+
+// Something that's wrong with a pool's file.
+pub data Mistake { line: Size? = none, message: Text }
+
+pub fn Row.mistake(self, message: Str) -> Mistake { Mistake { line: @line, message } }
+
+// A section may appear more than once, and then its rows carry on.
+pub data Sections { rows: List<Row>, last: Section? }
+
+pub fn Sections.rows_of(self, section: Section) -> List<Row> {
+  @rows.filter(row => row.section == section)
+}
+
+pub fn split(text: Str) -> Sections {
+  var found = Sections { rows: [], last: none }
+  for index, content in text.trim_prefix("\u{feff}").lines() {
+    line = index + 1
+    cells = cells_of(content)
+    if cells.is_empty() or cells[0].starts_with("#") { continue }
+
+    if cells.size == 1 and cells[0].starts_with("[") {
+      found.last = heading(cells[0]) else fail Mistake {
+        line,
+        message: "the sections are [bracket], [rounds], [chances] and [results]",
+      }
+
+      continue
+    }
+
+    section = found.last
+      else fail Mistake { line, message: "expected a heading, such as [bracket]" }
+    found.rows.push(Row { section, line, cells })
+  }
+
+  found
+}
+
+// Blank cells at the end are dropped, since a spreadsheet pads every row with them.
+fn cells_of(line: Str) -> List<Text> {
+  var cells = List<Text>()
+  for cell in line.split(',') { cells.push(unicode.trim(cell)) }
+  while cells.last() is some(last) and last.is_empty() { _ = cells.pop() }
+  cells
+}
+
+fn heading(cell: Str) -> Section? {
+  Section.all.first_where(section => cell.equals_no_case_ascii("[{section.name}]"))
+}

@@ -1,0 +1,78 @@
+// Reads the [bracket] section: who's playing, and where the byes are.
+import unicode
+import ./bracket { Team }
+import ./sections { Mistake, Row }
+
+pub type Seed = Int where it >= 1
+
+pub data Entrant { name: Text, seed: Seed? }
+
+pub type Teams {
+  pub readonly entrants: List<Entrant> = [],  // by team number
+  pub readonly slots: List<Bool> = [],        // from the top: true for a team, and false for a bye
+  by_key: Map<Text, Team> = Map(),
+}
+
+pub fn Teams.count(self) -> Size { @entrants.size }
+
+pub fn Teams.name(self, team: Team) -> Str { @entrants[team].name }
+
+pub fn Teams.find(self, name: Str) -> Team? { @by_key.get(unicode.name_key(name)) }
+
+// Finds a team that a later section names.
+pub fn Teams.named_in(self, row: Row, name: Str) -> Team {
+  @find(name) else fail row.mistake(unknown(name))
+}
+
+pub fn unknown(name: Str) -> Text { "the bracket has no team called \"{name}\"" }
+
+pub fn Teams.round_count(self) -> Size {
+  var rounds: Size = 0
+  while (1 << rounds) < @slots.size { rounds += 1 }
+  rounds
+}
+
+pub fn read(rows: [Row]) -> Teams {
+  var teams = Teams {}
+  for row in rows {
+    is_bye = row.cells[0].equals_no_case_ascii("bye")
+    teams.slots.push(not is_bye)
+    if not is_bye { teams.add(row) }
+  }
+
+  if teams.count() < 2 {
+    fail Mistake { message: "[bracket] needs at least two teams" }
+  }
+
+  full_size = 1 << teams.round_count()
+  if rows.size != full_size {
+    fail Mistake {
+      message: "[bracket] has {rows.size} lines, so add \"bye\" lines to make it {full_size}",
+    }
+  }
+
+  teams
+}
+
+fn Teams.add(edit self, row: Row) {
+  name = row.cells[0]
+  if name.is_empty() or row.cells.size > 2 {
+    fail row.mistake("expected a team, and then its seed if it has one, as in: Owls, 1")
+  }
+
+  if name.chars.any(letter => letter.is_unsafe_to_print()) {
+    fail row.mistake("a team's name can't hold a control character")
+  }
+
+  if @find(name) is not none { fail row.mistake("{name} is in the bracket twice") }
+
+  var seed: Seed? = none
+  if row.cells.get(1) is some(cell) {
+    seed = parse_seed(cell) else fail row.mistake("a seed is a whole number from 1, not \"{cell}\"")
+  }
+
+  @by_key[unicode.name_key(name)] = @count()
+  @entrants.push(Entrant { name, seed })
+}
+
+fn parse_seed(text: Str) -> Seed? { Seed.of(try text.to_int()) }
