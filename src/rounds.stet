@@ -1,0 +1,98 @@
+// Reads the [rounds] section: how long each round's series are, and what a right pick earns.
+import ./fraction { Fraction }
+import ./sections { Mistake, Row }
+import ./series { WinsNeeded }
+import ./teams { Teams }
+
+pub data Rules {
+  name: Text,
+  wins_needed: WinsNeeded = 1,
+  points: Fraction? = none,          // Only the picks need these.
+  upset: Fraction = Fraction(0),     // the bonus for any upset
+  per_seed: Fraction = Fraction(0),  // a further bonus, for each place between the two seeds
+}
+
+table Setting | label: Str {
+  best_of     | "best of "
+  points      | "points "
+  upset       | "upset "
+  per_seed    | "per seed "
+}
+
+// With no rows, every match is a single game.
+pub fn read(rows: [Row], teams: Teams) -> List<Rules> {
+  count = teams.round_count()
+  if rows.is_empty() {
+    return List.filled_by(count, round => Rules { name: usual_name(round, count) })
+  }
+
+  if rows.size != count {
+    fail Mistake {
+      message: "the bracket has {count.with_noun("round", "rounds")}, but [rounds] has {rows.size}",
+    }
+  }
+
+  rows.map(row => read_round(row, teams))
+}
+
+fn usual_name(round: Int, count: Int) -> Text {
+  match count - round {
+    1 => "Final"
+    2 => "Semifinal"
+    3 => "Quarterfinal"
+    else => "Round {round + 1}"
+  }
+}
+
+fn read_round(row: Row, teams: Teams) -> Rules {
+  // Otherwise a line with no name would silently lose its first setting.
+  name = row.cells[0]
+  if name.is_empty() or setting_of(name) is not none {
+    fail row.mistake("a round's line starts with its name, as in: Final, best of 3, points 4")
+  }
+
+  if name.chars.any(letter => letter.is_unsafe_to_print()) {
+    fail row.mistake("a round's name can't hold a control character")
+  }
+
+  var rules = Rules { name }, seen = List<Setting>()
+  for cell in row.cells[1..] {
+    if cell.is_empty() { continue }
+    setting = setting_of(cell)
+      else fail row.mistake("expected best of N, points N, upset N or per seed N, not \"{cell}\"")
+    if seen.has(setting) {
+      fail row.mistake("\"{setting.label.trim()}\" is given twice")
+    }
+
+    seen.push(setting)
+
+    value = cell[setting.label.size..].trim()
+    match setting {
+      :best_of => rules.wins_needed = wins_needed(value)
+        else fail row.mistake("a series is the best of an odd number of games, not \"{value}\"")
+      :points => rules.points = amount(row, value)
+      :upset => rules.upset = amount(row, value)
+      :per_seed => rules.per_seed = amount(row, value)
+    }
+  }
+
+  has_bonus = not rules.upset.top.is_zero() or not rules.per_seed.top.is_zero()
+  if has_bonus and teams.entrants.first_where(entrant => entrant.seed is none) is some(unseeded) {
+    fail row.mistake("an upset bonus needs every team's seed, and {unseeded.name} has none")
+  }
+
+  rules
+}
+
+fn setting_of(cell: Str) -> Setting? {
+  Setting.all.first_where(setting => cell.lower_ascii().starts_with(setting.label))
+}
+
+fn wins_needed(best_of: Str) -> WinsNeeded? {
+  games = try Size.of(try best_of.to_int())
+  if games % 2 == 1 { games / 2 + 1 } else { none }
+}
+
+fn amount(row: Row, text: Str) -> Fraction {
+  fraction.parse(text) else fail row.mistake("expected a number such as 2 or 0.5, not \"{text}\"")
+}

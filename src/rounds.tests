@@ -1,0 +1,42 @@
+import ./sections
+
+fn parse(lines: Str, entrants: Str = "a, 1\nb, 2") -> List<Rules> {
+  found = sections.split("[bracket]\n{entrants}\n[rounds]\n{lines}")
+  read(found.rows_of(:rounds), teams.read(found.rows_of(:bracket)))
+}
+
+fn complaint(lines: Str, entrants: Str = "a, 1\nb, 2") -> Text {
+  _ = parse(lines, entrants) catch mistake { return mistake.message }
+  "accepted"
+}
+
+test "a round's settings come in any order" {
+  expect parse("Cup, Per Seed 1/2, best of 7,, upset 3, points 10") == [
+    Rules {
+      name: "Cup",
+      wins_needed: 4,
+      points: Fraction(10),
+      upset: Fraction(3),
+      per_seed: Fraction(1, 2),
+    },
+  ]
+}
+
+test "without the section, rounds are single games with the usual names" {
+  found = parse("", "a\nb" + "\nbye".repeat(14))
+  expect found.map(rules => rules.name) == ["Round 1", "Quarterfinal", "Semifinal", "Final"]
+  expect found.all(rules => rules.wins_needed == 1 and rules.points is none)
+}
+
+test "faulty rounds are refused" {
+  expect complaint("Semi\nFinal") == "the bracket has 1 round, but [rounds] has 2"
+  expect complaint(each("best of 3, points 1", ", points 1")).starts_with("a round's line starts")
+  expect complaint("Final, best of {each("0", "2", "-1", "x")}")
+    .starts_with("a series is the best of an odd")
+  expect complaint("Final, points -1") == `expected a number such as 2 or 0.5, not "-1"`
+  expect complaint("Final, points 1, points 2") == `"points" is given twice`
+  expect complaint("Final, 4").starts_with("expected best of N")
+  expect complaint("Fi\tnal") == "a round's name can't hold a control character"
+  expect complaint("Final, {each("upset", "per seed")} 1", "a, 1\nb")
+    == "an upset bonus needs every team's seed, and b has none"
+}
