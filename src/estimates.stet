@@ -1,0 +1,79 @@
+// Reads the [chances] section, a table of each team's chance of winning one game against each
+// other.
+import ./bracket { Team }
+import ./fraction { Fraction }
+import ./sections { Mistake, Row }
+import ./teams { Teams }
+
+// Each pair is stored once, so its two chances can't disagree. `against_earlier[team]` has that
+// team's chance against each team with a lower number.
+pub type Estimates { against_earlier: List<List<Fraction>> }
+
+pub fn Estimates.chance(self, winner: Team, loser: Team) -> Fraction {
+  require winner != loser
+
+  if winner > loser {
+    @against_earlier[winner][loser]
+  } else {
+    @against_earlier[loser][winner].complement()
+  }
+}
+
+// The table while it's being read.
+type Draft { against_earlier: List<List<Fraction?>> }
+
+// The first row names the columns. Each later one gives a team's chances against those teams.
+pub fn read(rows: [Row], teams: Teams) -> Estimates {
+  header = rows.first() else fail Mistake { message: "[chances] is missing or empty" }
+  columns = header.cells[1..].map(name => teams.named_in(header, name))
+
+  var draft = Draft {
+    against_earlier: List.filled_by(teams.count(), team => List<Fraction?>.filled(team, none)),
+  }
+
+  for row in rows[1..] {
+    team = teams.named_in(row, row.cells[0])
+    if row.cells.size > header.cells.size {
+      fail row.mistake("this row is longer than the table's first")
+    }
+
+    for column, cell in row.cells[1..] {
+      if cell.is_empty() or cell == "-" { continue }
+      chance = fraction.parse_chance(cell)
+        else fail row.mistake("expected a chance such as 60%, 0.6 or 3/5, not \"{cell}\"")
+      rival = columns[column]
+      if not draft.add(team, rival, chance) { fail row.mistake(conflict(teams, team, rival)) }
+    }
+  }
+
+  draft.finish(teams)
+}
+
+// Returns false if the chance contradicts what's known.
+fn Draft.add(edit self, team: Team, rival: Team, chance: Fraction) -> Bool {
+  if team == rival { return chance.compare(Fraction(1, 2)) == 0 }
+
+  later_wins = if team > rival { chance } else { chance.complement() }
+  edit known = @against_earlier[max(team, rival)][min(team, rival)]
+  if known is some(given) { return given.compare(later_wins) == 0 }
+  known = later_wins
+  true
+}
+
+fn conflict(teams: Teams, team: Team, rival: Team) -> Text {
+  if team == rival {
+    return "{teams.name(team)} can't play itself, so put - in that cell"
+  }
+
+  "the chances of {teams.name(team)} and {teams.name(rival)} against each other don't add up to one"
+}
+
+fn Draft.finish(self, teams: Teams) -> Estimates {
+  against_earlier = List.filled_by(teams.count(), team => List.filled_by(team, rival => {
+    @against_earlier[team][rival] else fail Mistake {
+      message: "[chances] has nothing for {teams.name(rival)} against {teams.name(team)}",
+    }
+  }))
+
+  Estimates { against_earlier }
+}
