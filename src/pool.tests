@@ -1,0 +1,37 @@
+const three_teams = """
+  [bracket]
+  Owls
+  bye
+  Foxes
+  Hares
+  [rounds]
+  Semifinal
+  Final, best of 3
+  [chances]
+  , Foxes, Hares
+  Owls, 1/2, 3/4
+  Foxes, -, 60%
+
+  """
+
+fn with_results(lines: Str) -> Pool { parse("{three_teams}[results]\n{lines}") }
+
+fn complaint(lines: Str) -> Text {
+  _ = with_results(lines) catch mistake { return "{mistake.line else 0}: {mistake.message}" }
+  "accepted"
+}
+
+test "the file's results are played in order" {
+  expect with_results("Hares, beat, Foxes\nhares, BEAT, owls").bracket.winner() is none
+  expect with_results("Hares, beat, Foxes\nHares, knocked out, Owls").bracket.winner() == 2
+}
+
+test "a result that was typed into the file is checked too" {
+  expect complaint("Owls, beat, Bats") == `14: the bracket has no team called "Bats"`
+  expect complaint("Owls, beat, owls") == "14: Owls can't play itself"
+  expect complaint("Owls, beat, Hares")
+    == "14: Owls and Hares can only meet in Final, and no result has put Hares there"
+  expect complaint("Foxes, beat, Hares\nOwls, beat, Hares")
+    == "15: Owls and Hares can't play: Hares went out earlier"
+  expect complaint(each("Foxes beat Hares", "Foxes, lost to, Hares")).starts_with("14: expected a")
+}
