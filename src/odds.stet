@@ -26,10 +26,21 @@ pub fn Odds.certain(team: Team) -> Odds {
 }
 
 pub fn Odds.chance(self, team: Team) -> Fraction {
+  claim result.top.value() == weight_of(@shares, team) and result.bottom == @whole
   claim if not @has(team) { result.top.value() == 0 }
 
-  top = @shares.first_where(share => share.team == team)?.weight else nat(0)
+  var top = nat(0)
+  for at, share in @shares {
+    invariant top.value() == weight_of(@shares[..at], team)
+
+    if share.team == team { top = top.add(share.weight) }
+  }
+
   Fraction { top, bottom: @whole }
+}
+
+pub spec fn weight_of(shares: [Share], team: Int) -> Int {
+  shares.sum(share => if share.team == team { share.weight.value() } else { 0 })
 }
 
 // One half of a match: who may get there, and how each of them would do. `wins[i][j]` is for the

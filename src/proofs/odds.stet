@@ -93,3 +93,33 @@ proof fn nothing_is_lost(pairings: Pairings) {
   wins_are_losses(pairings)
   all_win_or_lose(pairings, pairings.upper.wins.size)
 }
+
+// Adding up team by team misses no share, and counts none twice.
+pub proof fn adds_up_by_team(shares: [Share], first: Int, end: Int) {
+  require every share in shares { first <= share.team < end }
+  claim range_list(first, end).sum(team => weight_of(shares, team)) == total(shares)
+
+  prove every share in shares {
+    range_list(first, end).sum(team => if share.team == team { share.weight.value() } else { 0 })
+      == share.weight.value()
+  } by {
+    counted_once(share, first, end)
+  }
+
+  sum_by_rows_or_columns(
+    range_list(first, end),
+    shares,
+    (team, share) => if share.team == team { share.weight.value() } else { 0 },
+    team => weight_of(shares, team),
+    share => share.weight.value(),
+  )
+}
+
+proof fn counted_once(share: Share, first: Int, end: Int) {
+  decreases end - first
+  claim range_list(first, end)
+      .sum(team => if share.team == team { share.weight.value() } else { 0 })
+    == if first <= share.team < end { share.weight.value() } else { 0 }
+
+  if first < end { counted_once(share, first, end - 1) }
+}
