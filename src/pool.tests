@@ -17,7 +17,7 @@ const three_teams = """
 fn with_results(lines: Str) -> Pool { parse("{three_teams}[results]\n{lines}") }
 
 fn complaint(lines: Str) -> Text {
-  _ = with_results(lines) catch mistake { return "{mistake.line else 0}: {mistake.message}" }
+  _ = with_results(lines) catch mistake { return mistake.describe() }
   "accepted"
 }
 
@@ -27,11 +27,12 @@ test "the file's results are played in order" {
 }
 
 test "a result that was typed into the file is checked too" {
-  expect complaint("Owls, beat, Bats") == `14: the bracket has no team called "Bats"`
-  expect complaint("Owls, beat, owls") == "14: Owls can't play itself"
+  expect complaint("Owls, beat, Bats") == `line 14: the bracket has no team called "Bats"`
+  expect complaint("Owls, beat, owls") == "line 14: Owls can't play itself"
   expect complaint("Owls, beat, Hares")
-    == "14: Owls and Hares can only meet in Final, and no result has put Hares there"
+    == "line 14: Owls and Hares can only meet in Final, and no result has put Hares there"
   expect complaint("Foxes, beat, Hares\nOwls, beat, Hares")
-    == "15: Owls and Hares can't play: Hares went out earlier"
-  expect complaint(each("Foxes beat Hares", "Foxes, lost to, Hares")).starts_with("14: expected a")
+    == "line 15: Owls and Hares can't play: Hares went out earlier"
+  expect complaint(each("Foxes beat Hares", "Foxes, lost to, Hares"))
+    .starts_with("line 14: expected a")
 }

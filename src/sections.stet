@@ -9,6 +9,10 @@ pub data Row { section: Section, line: Size, cells: List<Text> } where cells.siz
 // Something that's wrong with a pool's file.
 pub data Mistake { line: Size? = none, message: Text }
 
+pub fn Mistake.describe(self) -> Text {
+  if @line is some(line) { "line {line}: {@message}" } else { @message }
+}
+
 pub fn Row.mistake(self, message: Str) -> Mistake { Mistake { line: @line, message } }
 
 // A section may appear more than once, and then its rows carry on.

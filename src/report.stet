@@ -1,0 +1,65 @@
+// The tables that the commands print.
+import unicode
+import ./bracket { Team }
+import ./forecast { Forecast }
+import ./fraction { Fraction }
+import ./pool { Pool }
+
+pub type Style = rounded | exact
+
+fn Style.chance(self, value: Fraction) -> Text {
+  match self {
+    :rounded => value.percent()
+    :exact => value.exact()
+  }
+}
+
+// The first `text_columns` are aligned left, and the numbers after them right. Exact fractions
+// differ too much in length for that.
+fn Style.table(self, rows: [List<Text>], text_columns: Int) -> Text {
+  alignments = List<unicode.Align>.filled_by(rows[0].size, column => {
+    if column < text_columns or self == :exact { :left } else { :right }
+  })
+
+  unicode.format_table(rows, alignments)
+}
+
+// A team's chance of reaching each round after the first, and then of the title.
+data Prospects { team: Team, chances: List<Fraction> }
+
+fn is_ahead(one: Prospects, other: Prospects) -> Bool {
+  for column in reverse 0..one.chances.size {
+    order = one.chances[column].compare(other.chances[column])
+    if order != 0 { return order > 0 }
+  }
+
+  false
+}
+
+pub fn odds(pool: Pool, style: Style) -> Text {
+  outlook = Forecast(pool.bracket, pool.estimates)
+  var ranking = List.filled_by(pool.teams.count(), team => {
+    var chances = List<Fraction>()
+    for round in 1..pool.rounds.size { chances.push(outlook.reaches(team, round)) }
+    chances.push(outlook.title.chance(team))
+    Prospects { team, chances }
+  })
+
+  ranking.sort_with(is_ahead)
+
+  var rows: List<List<Text>> = [["Team"]]
+  for rules in pool.rounds[1..] { rows[0].push(rules.name) }
+  rows[0].push("Title")
+
+  for prospects in ranking {
+    is_out = pool.bracket.is_out(prospects.team)
+    var row: List<Text> = [pool.teams.name(prospects.team)]
+    for chance in prospects.chances {
+      row.push(if is_out and chance.top.is_zero() { "out" } else { style.chance(chance) })
+    }
+
+    rows.push(row)
+  }
+
+  style.table(rows, text_columns: 1)
+}
