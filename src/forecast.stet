@@ -6,7 +6,14 @@ import ./odds { Odds, Pairings, weight_of }
 import ./series
 
 // A match, for which the teams `first..end` were drawn.
-pub data MatchOdds { round: Round, first: Team, end: Int, pairings: Pairings, winner: Odds }
+pub data MatchOdds {
+  round: Round,
+  first: Team,
+  end: Int,
+  is_over: Bool,
+  pairings: Pairings,
+  winner: Odds,
+}
 
 // A match is listed after those that lead to it, and after those above it in its round.
 pub data Forecast { title: Odds, matches: List<MatchOdds> }
@@ -40,6 +47,7 @@ fn work_up(bracket: Bracket, estimates: Estimates, edit matches: List<MatchOdds>
     round: decider.round,
     first: bracket.first(),
     end: bracket.end(),
+    is_over: decider.winner is not none,
     pairings,
     winner,
   })

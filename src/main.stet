@@ -13,7 +13,8 @@ data Options {
 }
 
 type Command =
-  | odds(file: cli.File)  // print each team's chance of reaching each round
+  | odds(file: cli.File)      // print each team's chance of reaching each round
+  | meetings(file: cli.File)  // print who may meet whom, and how likely that is
 
 Options is cli.Cli { command as "COMMAND" }
 
@@ -23,6 +24,7 @@ fn run(options: Options) {
   style: report.Style = if options.exact { :exact } else { :rounded }
   output = match options.command {
     :odds(file) => report.odds(load(file.path()), style)
+    :meetings(file) => report.meetings(load(file.path()), style)
   }
 
   io.with_stdout(add => add(output)) catch e { fail OutputLost { why: e.text() } }

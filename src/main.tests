@@ -48,6 +48,22 @@ test "the odds are rounded, or exact on request" with scenarios {
   })
 }
 
+test "the meetings are those that are still to come" with scenarios {
+  with_tool(() => {
+    expect run_command("meetings trio") == printed([
+      "Round      Team   Against  Chance",
+      "Semifinal  Foxes  Hares      100%",
+      "Final      Owls   Foxes     60.0%",
+      "Final      Owls   Hares     40.0%",
+    ])
+    write_file("later", "{trio}[results]\nHares, beat, Foxes\n")
+    expect run_command("meetings later")
+      == printed(["Round  Team  Against  Chance", "Final  Owls  Hares      100%"])
+    write_file("over", "{trio}[results]\nHares, beat, Foxes\nOwls, knocked out, Hares")
+    expect run_command("meetings over") == printed(["Every match has been played."])
+  })
+}
+
 test "a file that's faulty or missing is reported" with scenarios {
   with_tool(() => {
     write_file("bad", trio.replace("60%", "160%"))
