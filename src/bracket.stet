@@ -147,8 +147,11 @@ pub type Refusal =
   | already_out(Team)
   | not_there_yet(Team, Round)  // The two can only meet in this round, which one has yet to reach.
 
-// Enters a real result, and returns the round that it belongs to.
-pub fn Bracket.record(edit self, real: Result) -> Round {
+// How a match stands after a result. It's over if the winner needs no more games.
+pub data Standing { round: Round, winner_needs: Size, loser_needs: WinsNeeded }
+
+// Enters a real result.
+pub fn Bracket.record(edit self, real: Result) -> Standing {
   require @has(real.winner) and @has(real.loser)
 
   claim succeeds == are_playing(old self, real.winner, real.loser)
@@ -187,7 +190,9 @@ pub fn Bracket.record(edit self, real: Result) -> Round {
   if decider.upper.winner() != above { fail Refusal.not_there_yet(above, decider.round) }
   if decider.lower.winner() != below { fail Refusal.not_there_yet(below, decider.round) }
 
+  loser_needs = if real.loser == above { decider.upper_needs } else { decider.lower_needs }
   edit needs = if real.winner == above { decider.upper_needs } else { decider.lower_needs }
-  if real.extent == :game and needs > 1 { needs -= 1 } else { decider.winner = real.winner }
-  decider.round
+  winner_needs = if real.extent == :series { 0 } else { needs - 1 }
+  if winner_needs > 0 { needs = winner_needs } else { decider.winner = real.winner }
+  Standing { round: decider.round, winner_needs, loser_needs }
 }

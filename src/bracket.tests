@@ -24,9 +24,9 @@ fn game(winner: Team, loser: Team) -> Result { Result { winner, loser, extent: :
 
 test "results carry a team to the title" {
   var bracket = drawn("a.bc", [1, 1])
-  expect bracket.record(game(2, 1)) == 0
+  expect bracket.record(game(2, 1)).round == 0
   expect bracket.is_out(1) and not bracket.is_out(2) and bracket.winner() is none
-  expect bracket.record(game(2, 0)) == 1
+  expect bracket.record(game(2, 0)).round == 1
   expect bracket.winner() == 2
 }
 

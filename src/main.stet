@@ -2,6 +2,7 @@
 import cli
 import io
 import system
+import ./bracket { Extent }
 import ./pool
 import ./report
 import ./sections { Mistake }
@@ -13,10 +14,16 @@ data Options {
 }
 
 type Command =
-  | odds(file: cli.File)      // print each team's chance of reaching each round
+  | odds(file: cli.File)  // print each team's chance of reaching each round
   | meetings(file: cli.File)  // print who may meet whom, and how likely that is
+  | result(file: cli.File, winner: Text, loser: Text, Entry)  // enter a game's result
+
+data Entry {
+  series: Bool,  // the winner has won the whole series, whatever its score
+}
 
 Options is cli.Cli { command as "COMMAND" }
+Entry is cli.Cli
 
 type OutputLost { why: Text }
 
@@ -25,12 +32,40 @@ fn run(options: Options) {
   output = match options.command {
     :odds(file) => report.odds(load(file.path()), style)
     :meetings(file) => report.meetings(load(file.path()), style)
+    :result(file, winner, loser, entry) => {
+      entered = save_result(file.path(), winner, loser, if entry.series { :series } else { :game })
+      "{entered.summary}\n\n{report.odds(entered.pool, style)}"
+    }
   }
 
-  io.with_stdout(add => add(output)) catch e { fail OutputLost { why: e.text() } }
+  io.with_stdout(add => add(output)) catch e {
+    // A game that was entered again would count twice.
+    saved = if options.command is :result(_, _, _, _) { "the result was saved, but " } else { "" }
+    fail OutputLost { why: "{saved}the output is incomplete: {e}" }
+  }
 }
 
 fn load(path: Path) -> pool.Pool { pool.parse(io.read_text(path)) }
+
+// Other runs wait while this one checks its result and saves it.
+fn save_result(path: Path, winner: Str, loser: Str, extent: Extent) -> pool.Entered {
+  var saved: pool.Entered? = none
+  io.update(path, contents => {
+    bytes = contents else fail io.error(path, :missing)
+    text = bytes.utf8() else fail io.error(path, :not_utf8)
+    entered = pool.enter(text, winner, loser, extent)
+    updated = copy entered.text.bytes
+    saved = entered
+    updated
+  }) catch io.Error(e) {
+    if saved is none { fail e }
+
+    // A save that fails late may still have replaced the file.
+    fail OutputLost { why: "{e}, so see if the file has the result before you enter it again" }
+  }
+
+  saved else panic("an update that succeeds has called its closure")
+}
 
 fn complain(exit_code: u8, message: Str) -> u8 {
   io.report(exit_code, "knockout: {system.unquoted_line(message)}")
@@ -41,8 +76,9 @@ fn main() -> u8 {
   run(options) catch failure {
     return match failure {
       Mistake(mistake) => complain(1, mistake.describe())
+      pool.Refused(refused) => complain(1, "refused: {refused.why}")
       io.Error(e) => complain(2, "{e}")
-      OutputLost(lost) => complain(3, "the output is incomplete: {lost.why}")
+      OutputLost(lost) => complain(3, lost.why)
     }
   }
 

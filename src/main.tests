@@ -1,6 +1,9 @@
 // These tests run the real main on a simulated machine.
 import tasks
-import server/scenarios { CommandResult, run_command, start_command, write_file }
+import server/scenarios {
+  CommandResult, check_all_or_nothing, check_concurrent, read_file, run_command, start_command,
+  write_file,
+}
 
 const example: [u8] = embed "../example.txt"
 
@@ -62,6 +65,67 @@ test "the meetings are those that are still to come" with scenarios {
     write_file("over", "{trio}[results]\nHares, beat, Foxes\nOwls, knocked out, Hares")
     expect run_command("meetings over") == printed(["Every match has been played."])
   })
+}
+
+test "results update the odds, game by game" with scenarios {
+  with_tool(() => {
+    expect run_command("result trio hares foxes") == printed([
+      "Semifinal: Hares knocked out Foxes.",
+      "",
+      "Team   Final  Title",
+      "Owls    100%  84.4%",
+      "Hares   100%  15.6%",
+      "Foxes    out    out",
+    ])
+    expect run_command("result trio Hares Owls --exact") == printed([
+      "Final: Hares beat Owls, which makes it 1-0.",
+      "",
+      "Team   Final  Title",
+      "Owls   1      9/16",
+      "Hares  1      7/16",
+      "Foxes  out    out",
+    ])
+    expect run_command("result trio Owls Hares --series").stdout
+      .starts_with("Final: Owls knocked out Hares.")
+    expect run_command("odds trio") == printed([
+      "Team   Final  Title",
+      "Owls    100%   100%",
+      "Hares   100%    out",
+      "Foxes    out    out",
+    ])
+  })
+}
+
+test "a result that's refused changes nothing" with scenarios {
+  with_tool(() => {
+    expect run_command("result trio Owls Hares") == refused(
+      1,
+      "refused: Owls and Hares can only meet in Final, and no result has put Hares there",
+    )
+    expect run_command("result trio Owls Bats")
+      == refused(1, `refused: the bracket has no team called "Bats"`)
+    expect read_file("trio") == trio
+    expect run_command("result x Owls Hares") == refused(2, `"x": no such file or folder`)
+    expect read_file("x") is none
+  })
+}
+
+table Concurrent | arguments: Str {
+  odds           | "odds trio"
+  foxes_win      | "result trio Foxes Hares"
+  hares_win      | "result trio Hares Foxes"
+  final_game     | "result trio Owls Foxes"
+}
+
+test "two commands at once act as if one ran after the other" (
+  first: Concurrent,
+  second: Concurrent,
+) with scenarios {
+  with_tool(() => check_concurrent(first.arguments, second.arguments))
+}
+
+test "whatever fails, the file has the result or is as it was" with scenarios {
+  with_tool(() => check_all_or_nothing("result trio Foxes Hares"))
 }
 
 test "a file that's faulty or missing is reported" with scenarios {

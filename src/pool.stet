@@ -1,5 +1,5 @@
 // A pool's file as a whole: reading it, and entering results.
-import ./bracket { Bracket, Extent, Refusal, Result, Round, Team }
+import ./bracket { Bracket, Extent, Refusal, Result, Standing, Team }
 import ./estimates { Estimates }
 import ./rounds { Rules }
 import ./sections { Mistake, Row }
@@ -10,6 +10,7 @@ pub type Pool {
   pub readonly rounds: List<Rules>,
   pub readonly estimates: Estimates,
   pub readonly bracket: Bracket,
+  ends_in_results: Bool,
 }
 
 // A result that can't be entered.
@@ -29,9 +30,49 @@ pub fn parse(text: Str) -> Pool {
   drawn = bracket.draw(entered.slots, rules.map(round => round.wins_needed))
     else panic("there are at least two teams")
 
-  var pool = Pool { teams: entered, rounds: rules, estimates: chances, bracket: drawn }
+  var pool = Pool {
+    teams: entered,
+    rounds: rules,
+    estimates: chances,
+    bracket: drawn,
+    ends_in_results: file.last == :results,
+  }
+
   for row in file.rows_of(:results) { pool.read_result(row) }
   pool
+}
+
+// A pool with one more result: its file, and a sentence that says what was entered.
+pub data Entered { pool: Pool, text: Text, summary: Text }
+
+// Adds a result to the end of a pool's file.
+pub fn enter(text: Str, winner: Str, loser: Str, extent: Extent) -> Entered {
+  // Nothing that was in the file is lost or changed.
+  claim if succeeds { result.text.starts_with(text) }
+
+  var pool = parse(text)
+  real = pool.result_of(winner, loser, extent)
+  standing = pool.record(real)
+
+  newline = if text.contains("\r\n") { "\r\n" } else { "\n" }
+  var added = ""
+  if not text.ends_with("\n") { added += newline }
+  if not pool.ends_in_results { added += "{newline}[results]{newline}" }
+  added += "{pool.teams.name(real.winner)}, {verb(extent)}, {pool.teams.name(real.loser)}{newline}"
+  pool.ends_in_results = true
+
+  summary = pool.summarize(real, standing)
+  Entered { pool, text: "{text}{added}", summary }
+}
+
+fn Pool.summarize(self, real: Result, standing: Standing) -> Text {
+  rules = @rounds[standing.round]
+  winner = @teams.name(real.winner)
+  loser = @teams.name(real.loser)
+  if standing.winner_needs == 0 { return "{rules.name}: {winner} knocked out {loser}." }
+
+  score = "{rules.wins_needed - standing.winner_needs}-{rules.wins_needed - standing.loser_needs}"
+  "{rules.name}: {winner} beat {loser}, which makes it {score}."
 }
 
 fn Pool.read_result(edit self, row: Row) {
@@ -50,7 +91,7 @@ fn Pool.team_called(self, name: Str) -> Team {
   @teams.find(name) else fail Refused { why: teams.unknown(name) }
 }
 
-fn Pool.record(edit self, real: Result) -> Round {
+fn Pool.record(edit self, real: Result) -> Standing {
   @bracket.record(real) catch refusal { fail Refused { why: @explain(real, refusal) } }
 }
 

@@ -36,3 +36,30 @@ test "a result that was typed into the file is checked too" {
   expect complaint(each("Foxes beat Hares", "Foxes, lost to, Hares"))
     .starts_with("line 14: expected a")
 }
+
+test "a result is added on a line of its own, under a heading" {
+  added = "\n[results]\nHares, beat, Foxes\n"
+  expect enter(each(three_teams, three_teams.trim_end()), "hares", "FOXES", :game).text
+    == three_teams + added
+  expect enter(three_teams + added, "Owls", "Hares", :series).text
+    == "{three_teams}{added}Owls, knocked out, Hares\n"
+  expect enter(three_teams.replace("\n", "\r\n"), "Hares", "Foxes", :game).text
+    == (three_teams + added).replace("\n", "\r\n")
+}
+
+data Attempt { winner: Name, loser: Name, extent: Extent }
+type Name = owls | foxes | hares
+
+test "what's entered is what's read back" (attempts: List<Attempt>, results_come_first: Bool) {
+  var text = if results_come_first { "[results]\n{three_teams}" } else { "{three_teams}# end" }
+  for attempt in attempts {
+    entered = enter(
+      text, attempt.winner.name, attempt.loser.name, attempt.extent,
+    ) catch Refused(_) {
+      continue
+    }
+
+    expect parse(entered.text) == entered.pool
+    text = entered.text
+  }
+}
