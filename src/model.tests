@@ -138,3 +138,15 @@ pub fn Model.text(self) -> Text {
 
   "{text}[results]\n{@results}"
 }
+
+// What a sheet earns, in sixths of a point, for naming the winner of a node in this outcome.
+pub fn Model.award(self, outcome: Outcome, node: Int) -> Int {
+  (upper, lower) = (outcome.winners[2 * node], outcome.winners[2 * node + 1])
+  if upper == nobody or lower == nobody { return 0 }
+
+  winner = outcome.winners[node]
+  loser = if winner == upper { lower } else { upper }
+  gap = @sample.slots[winner].seed - @sample.slots[loser].seed
+  stage = @sample.stages[round_of(node)]
+  3 * stage.half_points + if gap > 0 { 6 * stage.upset + 2 * stage.per_seed * gap } else { 0 }
+}
