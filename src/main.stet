@@ -16,6 +16,7 @@ data Options {
 type Command =
   | odds(file: cli.File)  // print each team's chance of reaching each round
   | meetings(file: cli.File)  // print who may meet whom, and how likely that is
+  | picks(file: cli.File)  // print the sheet with the highest expected score
   | result(file: cli.File, winner: Text, loser: Text, Entry)  // enter a game's result
 
 data Entry {
@@ -32,6 +33,7 @@ fn run(options: Options) {
   output = match options.command {
     :odds(file) => report.odds(load(file.path()), style)
     :meetings(file) => report.meetings(load(file.path()), style)
+    :picks(file) => report.picks(load(file.path()), style)
     :result(file, winner, loser, entry) => {
       entered = save_result(file.path(), winner, loser, if entry.series { :series } else { :game })
       "{entered.summary}\n\n{report.odds(entered.pool, style)}"

@@ -67,6 +67,29 @@ test "the meetings are those that are still to come" with scenarios {
   })
 }
 
+test "the picks count the upset bonus, and follow the results" with scenarios {
+  with_tool(() => {
+    expect run_command("picks trio") == printed([
+      "Round      Pick   Over   Chance  Points",
+      "Semifinal  Hares  Foxes   40.0%    0.80",
+      "Final      Owls   Hares   63.8%    1.28",
+      "",
+      "Champion: Owls",
+      "Expected score: 2.08",
+    ])
+    expect run_command("result trio Foxes Hares").exit_code == 0
+    expect run_command("result trio Foxes Owls").exit_code == 0
+    expect run_command("picks trio --exact") == printed([
+      "Round      Pick   Over   Chance  Points",
+      "Semifinal  Foxes  Hares  1       1",
+      "Final      Foxes  Owls   3/4     3/2",
+      "",
+      "Champion: Foxes",
+      "Expected score: 5/2",
+    ])
+  })
+}
+
 test "results update the odds, game by game" with scenarios {
   with_tool(() => {
     expect run_command("result trio hares foxes") == printed([
@@ -146,7 +169,8 @@ test "a damaged file doesn't crash or hang the program" (position: u16, new_byte
   if new_byte is some(byte) { input[index] = byte } else { input.truncate(index) }
   _ = tasks.isolated(limits: tasks.Limits { cpu: :total(1s), memory: 1 << 28 }, () => {
     parsed = pool.parse(input.utf8_lossy()) catch _ { return 0 }
-    report.odds(parsed, :exact).size
+    picks = report.picks(parsed, :exact) catch _ { "" }
+    report.odds(parsed, :exact).size + report.meetings(parsed, :rounded).size + picks.size
   })
 }
 

@@ -4,12 +4,21 @@ import ./bracket { Team }
 import ./forecast { Forecast }
 import ./fraction { Fraction }
 import ./pool { Pool }
+import ./sheet
+import ./stakes { Stakes }
 
 pub type Style = rounded | exact
 
 fn Style.chance(self, value: Fraction) -> Text {
   match self {
     :rounded => value.percent()
+    :exact => value.exact()
+  }
+}
+
+fn Style.points(self, value: Fraction) -> Text {
+  match self {
+    :rounded => value.decimal(2)
     :exact => value.exact()
   }
 }
@@ -88,4 +97,26 @@ pub fn meetings(pool: Pool, style: Style) -> Text {
   }
 
   style.table(rows, text_columns: 3)
+}
+
+// The best sheet, with each pick's chance of being right and the points that it's expected to earn.
+pub fn picks(pool: Pool, style: Style) -> Text {
+  at_stake = Stakes(pool)
+  best = sheet.best(pool.bracket, at_stake)
+
+  var rows: List<List<Text>> = [["Round", "Pick", "Over", "Chance", "Points"]]
+  for pick in best.picks.sorted_by(pick => pick.round) {
+    stake = at_stake.of(pick.round, pick.winner)
+    rows.push([
+      pool.rounds[pick.round].name,
+      pool.teams.name(pick.winner),
+      pool.teams.name(pick.loser),
+      style.chance(stake.chance else panic("the best sheet agrees with the results")),
+      style.points(Fraction { top: stake.points, bottom: copy at_stake.whole }),
+    ])
+  }
+
+  score = style.points(Fraction { top: best.score, bottom: at_stake.whole })
+  listed = style.table(rows, text_columns: 3)
+  "{listed}\nChampion: {pool.teams.name(best.champion)}\nExpected score: {score}\n"
 }

@@ -47,7 +47,10 @@ test "the sheet is one of the model's, and none of those scores more" (sample: S
 test "the sheet agrees with the real results" (sample: Sample) {
   plain = Model(sample)
   slots = plain.teams()
-  for pick in best_for(plain.text()).0.picks {
+  parsed = pool.parse(plain.text())
+  stakes = Stakes(parsed)
+  for pick in best(parsed.bracket, stakes).picks {
+    expect stakes.of(pick.round, pick.winner).chance is not none
     if plain.known((8 + slots[pick.winner]) >> (pick.round + 1)) is some(winner) {
       expect winner == slots[pick.winner]
     }
