@@ -2,7 +2,7 @@
 import ./bracket { Bracket, Match, Round, Team, has_lost }
 import ./estimates { Estimates }
 import ./fraction { Fraction }
-import ./odds { Odds, Pairings, weight_of }
+import ./odds { Odds, Pairings, Share, weight_of }
 import ./series
 
 // A match, for which the teams `first..end` were drawn.
@@ -73,14 +73,21 @@ pub fn Forecast.reaches(self, team: Team, round: Round) -> Fraction {
 
 pub data Meeting { upper: Team, lower: Team, chance: Fraction }
 
-// The pairs that the results so far allow in this match, and how likely each is.
-pub fn MatchOdds.meetings(self) -> List<Meeting> {
-  upper = @pairings.upper.odds
-  lower = @pairings.lower.odds
-  bottom = upper.whole.mul(lower.whole)
-  upper.shares.flat_map(above => lower.shares.map(below => Meeting {
-    upper: above.team,
-    lower: below.team,
-    chance: Fraction { top: above.weight.mul(below.weight), bottom },
-  }))
+// Visits each pair that the results so far allow in this match, with each half's likeliest teams
+// first. In a large bracket, their exact chances would take too much memory to list at once.
+pub fn MatchOdds.each_meeting(self, visit: fn(Meeting)) {
+  bottom = @pairings.upper.odds.whole.mul(@pairings.lower.odds.whole)
+  lower = likeliest_first(@pairings.lower.odds)
+  for above in likeliest_first(@pairings.upper.odds) {
+    for below in lower {
+      chance = Fraction { top: above.weight.mul(below.weight), bottom: copy bottom }
+      visit(Meeting { upper: above.team, lower: below.team, chance })
+    }
+  }
+}
+
+fn likeliest_first(odds: Odds) -> List<Share> {
+  var shares = copy odds.shares
+  shares.sort_with((one, other) => one.weight.compare(other.weight) > 0)
+  shares
 }

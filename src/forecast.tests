@@ -37,11 +37,11 @@ test "the meetings agree with the model" (sample: Sample) {
   }
 
   for found in forecast_of(plain.text()).matches {
-    for meeting in found.meetings() {
+    found.each_meeting(meeting => {
       weight =
         expected.swap_remove((found.round, slots[meeting.upper], slots[meeting.lower])) else 0
       expect meeting.chance.compare(Fraction(weight, certain)) == 0
-    }
+    })
   }
 
   expect expected.is_empty()

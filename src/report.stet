@@ -73,7 +73,7 @@ pub fn odds(pool: Pool, style: Style) -> Text {
   style.table(rows, text_columns: 1)
 }
 
-// Who may meet in each match that isn't over, with its likeliest pairs first.
+// Who may meet in each match that isn't over.
 pub fn meetings(pool: Pool, style: Style) -> Text {
   var matches = Forecast(pool.bracket, pool.estimates).matches
   matches.retain(found => not found.is_over)
@@ -82,18 +82,14 @@ pub fn meetings(pool: Pool, style: Style) -> Text {
 
   var rows: List<List<Text>> = [["Round", "Team", "Against", "Chance"]]
   for found in matches {
-    var pairs = found.meetings()
-
-    // A match's chances share their bottom.
-    pairs.sort_with((one, other) => one.chance.top.compare(other.chance.top) > 0)
-    for pair in pairs {
+    found.each_meeting(pair => {
       rows.push([
         pool.rounds[found.round].name,
         pool.teams.name(pair.upper),
         pool.teams.name(pair.lower),
         style.chance(pair.chance),
       ])
-    }
+    })
   }
 
   style.table(rows, text_columns: 3)
