@@ -1,3 +1,5 @@
+import ./model { Model, Sample }
+
 const three_teams = """
   [bracket]
   Owls
@@ -61,5 +63,29 @@ test "what's entered is what's read back" (attempts: List<Attempt>, results_come
 
     expect parse(entered.text) == entered.pool
     text = entered.text
+  }
+}
+
+test "a result is accepted just when the model has the two teams playing" (sample: Sample) {
+  plain = Model(sample)
+  parsed = parse(plain.text())
+  for winner in plain.teams() {
+    for loser in plain.teams() {
+      are_playing = [1, 2, 3, 4, 5, 6, 7].any(node => {
+        sides = [plain.known(2 * node), plain.known(2 * node + 1)]
+        plain.known(node) is none and winner != loser and sides.has(winner) and sides.has(loser)
+      })
+
+      var changed = copy parsed
+      real = changed.result_of("T{winner}", "T{loser}", :game)
+      is_accepted = {
+        _ = changed.record(real)
+        true
+      } catch _ {
+        false
+      }
+
+      expect is_accepted == are_playing
+    }
   }
 }

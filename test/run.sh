@@ -20,7 +20,26 @@ expect_text() {
 
 cp "$(dirname "$0")/../example.txt" pool.txt
 expect_exit 0 "$PROGRAM" odds pool.txt
-expect_text out 'Semifinal'
+expect_text out 'Owls          100%  76.0%  48.7%'
+
+expect_exit 0 "$PROGRAM" meetings pool.txt
+expect_text out 'Against'
+
+expect_exit 0 "$PROGRAM" picks pool.txt
+expect_text out 'Champion: Owls'
+
+expect_exit 1 "$PROGRAM" result pool.txt Owls Foxes
+expect_text err 'can only meet in Final'
+
+expect_exit 0 "$PROGRAM" result pool.txt Otters Hares
+expect_text pool.txt 'Otters, beat, Hares'
+
+# A result that's saved but can't be shown mustn't look as if it has to be entered again.
+if [ -w /dev/full ]; then
+  expect_exit 3 sh -c '"$PROGRAM" result pool.txt Owls Otters > /dev/full'
+  expect_text err 'the result was saved'
+  expect_text pool.txt 'Owls, beat, Otters'
+fi
 
 expect_exit 2 "$PROGRAM" odds missing
 expect_text err 'no such file or folder'
