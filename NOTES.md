@@ -16,3 +16,17 @@
 5. The recommended sheet never advances a team that it picked to lose earlier.
 6. No other sheet has a higher expected score.
 7. Entering a result never loses anything that was in my file.
+
+## Other rules
+- Games are independent, and a pair's chance is the same in every game. Results don't change it.
+- A real result stands even if its chance was given as zero.
+- A bye isn't a match: it has no pick and earns no points. Two byes side by side pass a bye on.
+- A bracket has at least two teams. Teams may share a seed, and a win between equal seeds is no upset.
+- A series is the best of an odd number of games. Its points are earned once, not for each game.
+- If a pair's chance is given both ways, the two have to add up to exactly one.
+- Between sheets that score the same, the likelier winner is picked, and then the upper team,
+  starting from the final.
+- Each printed number is rounded by itself, so a rounded column may not add up to its exact total.
+  Only what's impossible is shown as 0%, and only what's certain as 100%.
+- Entering the same game twice in a series counts as two games, so `result` prints the score.
+- A mistake anywhere in the file, even in an old result, stops every command until it's mended.
