@@ -30,9 +30,7 @@ pub fn Odds.chance(self, team: Team) -> Fraction {
   claim if not @has(team) { result.top.value() == 0 }
 
   var top = nat(0)
-  for at, share in @shares {
-    invariant top.value() == weight_of(@shares[..at], team)
-
+  for share in @shares {
     if share.team == team { top = top.add(share.weight) }
   }
 

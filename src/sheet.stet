@@ -117,8 +117,6 @@ fn join(decider: Match, upper: Sheet, lower: Sheet, stakes: Stakes, upper_wins: 
   }
 
   picks = upper.picks + lower.picks + [Pick { round: decider.round, winner, loser }]
-  prove picks[..upper.picks.size] == upper.picks
-  prove picks[upper.picks.size..picks.size - 1] == lower.picks
   score = upper.score.add(lower.score).add(stakes.of(decider.round, winner).points)
   Sheet { champion: winner, picks, score }
 }

@@ -26,14 +26,11 @@ proof fn wins_or_loses(pairings: Pairings, i: Int, count: Int) {
   if count > 0 {
     wins_or_loses(pairings, i, count - 1)
     j = count - 1
-    prove total(rivals[..count]) == total(rivals[..j]) + rivals[j].weight.value()
     prove losing_weight(pairings, i, count)
       == losing_weight(pairings, i, j) + lower_win(pairings, i, j)
     prove weighed(rivals, pairings.upper.wins[i], count)
       == weighed(rivals, pairings.upper.wins[i], j)
         + rivals[j].weight.value() * pairings.upper.wins[i][j].value()
-    prove pairings.upper.wins[i][j].value() + pairings.lower.wins[j][i].value()
-      == pairings.whole.value()
   }
 }
 

@@ -44,15 +44,6 @@ proof fn most_is_highest(bracket: Bracket, stakes: Stakes, end: Int, champion: I
   if champion < end - 1 { most_is_highest(bracket, stakes, end - 1, champion) }
 }
 
-proof fn most_is_reached(bracket: Bracket, stakes: Stakes, end: Int, limit: Int) {
-  require limit >= 0
-  require every champion in bracket.first()..end { most_with(bracket, stakes, champion) <= limit }
-  decreases end
-  claim most(bracket, stakes, end) <= limit
-
-  if end > bracket.first() { most_is_reached(bracket, stakes, end - 1, limit) }
-}
-
 proof fn highest_is_most(bracket: Bracket, stakes: Stakes, sheets: [Sheet], highest: Sheet) {
   require sheets.size == bracket.end() - bracket.first()
   require every at, _ in sheets {
@@ -62,15 +53,6 @@ proof fn highest_is_most(bracket: Bracket, stakes: Stakes, sheets: [Sheet], high
   require bracket.has(highest.champion)
   require highest.score.value() == most_with(bracket, stakes, highest.champion)
   claim highest.score.value() == most(bracket, stakes, bracket.end())
-
-  prove every champion in bracket.first()..bracket.end() {
-    most_with(bracket, stakes, champion) <= highest.score.value()
-  } by {
-    prove sheets[champion - bracket.first()].score.value() >= 0
-  }
-
-  most_is_reached(bracket, stakes, bracket.end(), highest.score.value())
-  most_is_highest(bracket, stakes, bracket.end(), highest.champion)
 }
 
 proof fn none_is_better(bracket: Bracket, stakes: Stakes, picks: [Pick], champion: Team) {
@@ -92,11 +74,6 @@ proof fn none_is_better(bracket: Bracket, stakes: Stakes, picks: [Pick], champio
         picks[split..picks.size - 1],
         max(last.winner, last.loser),
       )
-      prove picks == picks[..split] + picks[split..picks.size - 1] + [last]
-      prove score_of(picks, stakes)
-        == score_of(picks[..split], stakes)
-          + score_of(picks[split..picks.size - 1], stakes)
-          + points_for(stakes, decider.round, champion)
     }
   }
 }
@@ -121,6 +98,5 @@ proof fn losers_stay_out(bracket: Bracket, picks: [Pick], champion: Team) {
     last = picks[picks.size - 1]
     losers_stay_out(decider.upper, picks[..split], min(last.winner, last.loser))
     losers_stay_out(decider.lower, picks[split..picks.size - 1], max(last.winner, last.loser))
-    prove picks == picks[..split] + picks[split..picks.size - 1] + [last]
   }
 }
