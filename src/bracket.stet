@@ -1,4 +1,6 @@
 // Who plays whom, and how far the real results have got.
+part proofs/bracket
+
 import ./series { WinsNeeded }
 
 // Teams are numbered from 0, from the top of the bracket down.
@@ -67,11 +69,60 @@ pub fn Bracket.winner(self) -> Team? {
   }
 }
 
+// The team in slot n has the number `teams_in(slots[..n])`.
+pub spec fn teams_in(slots: [Bool]) -> Int { slots.count(is_team => is_team) }
+
+// The round in which two slots meet: neighbors first, then neighboring pairs, and so on.
+pub spec fn round_between(above: Int, below: Int) -> Int {
+  decreases below
+
+  if below <= 0 or above / 2 == below / 2 { 0 } else { 1 + round_between(above / 2, below / 2) }
+}
+
+// The round of the one match in which two teams could meet. `above` has the lower number.
+pub spec fn meeting_round(bracket: Bracket, above: Int, below: Int) -> Int {
+  :winner_of(decider) = bracket else return -1
+  if below < decider.upper.end() { return meeting_round(decider.upper, above, below) }
+  if above >= decider.upper.end() { return meeting_round(decider.lower, above, below) }
+  decider.round
+}
+
+// The bracket has just the teams in these slots, and any two of them meet where their slots do.
+pub spec fn keeps_slots(bracket: Bracket, slots: [Bool]) -> Bool {
+  first = bracket.first()
+  bracket.end() == first + teams_in(slots) and every below in 0..slots.size {
+    every above in 0..below {
+      if slots[above] and slots[below] {
+        meeting_round(bracket, first + teams_in(slots[..above]), first + teams_in(slots[..below]))
+          == round_between(above, below)
+      }
+    }
+  }
+}
+
+// No game has been played, and each match is as long as its round's series.
+pub spec fn is_unplayed(bracket: Bracket, wins_needed: [WinsNeeded]) -> Bool {
+  :winner_of(decider) = bracket else return true
+  decider.winner is none
+    and wins_needed.get(decider.round) == decider.upper_needs
+    and decider.lower_needs == decider.upper_needs
+    and is_unplayed(decider.upper, wins_needed)
+    and is_unplayed(decider.lower, wins_needed)
+}
+
 // Builds a bracket with no results. Each slot holds a team if it's true, and a bye if it's false.
 // `wins_needed` has an item for each round. Returns none if there are only byes.
 pub fn draw(slots: [Bool], wins_needed: [WinsNeeded], first: Team = 0) -> Bracket? {
   claim if result is some(drawn) {
     drawn.first() == first and drawn.ends_before(wins_needed.size)
+  }
+
+  claim slots.size == Int(2).power(wins_needed.size)
+  claim (result is none) == (teams_in(slots) == 0)
+  claim if result is some(drawn) { is_unplayed(drawn, wins_needed) }
+  claim if result is some(drawn) { is_drawn(drawn, slots, wins_needed.size) }
+  claim if result is some(drawn) { keeps_slots(drawn, slots) } by {
+    if result is some(drawn) { drawing_keeps_slots(drawn, slots, wins_needed.size) }
   }
 
   needs = wins_needed.last() else {
@@ -170,6 +221,13 @@ pub fn Bracket.record(edit self, real: Result) -> Standing {
   }
 
   claim if succeeds and real.extent == :series { has_lost(self, real.loser) }
+
+  // No team moves.
+  claim every above: Team {
+    every below: Team {
+      meeting_round(self, above, below) == meeting_round(old self, above, below)
+    }
+  }
 
   claim @first() == (old self).first() and @end() == (old self).end()
   claim every round: Round { @ends_before(round) == (old self).ends_before(round) }

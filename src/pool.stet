@@ -1,5 +1,5 @@
 // A pool's file as a whole: reading it, and entering results.
-import ./bracket { Bracket, Extent, Refusal, Result, Standing, Team }
+import ./bracket { Bracket, Extent, Refusal, Result, Standing, Team, keeps_slots }
 import ./estimates { Estimates }
 import ./rounds { Rules }
 import ./sections { Mistake, Row }
@@ -12,6 +12,10 @@ pub type Pool {
   pub readonly bracket: Bracket,
   ends_in_results: Bool,
 }
+  // The bracket has just the teams that were read, each in its slot, whatever results are entered.
+  claim @bracket.first() == 0 and @bracket.end() == @teams.count()
+  claim keeps_slots(@bracket, @teams.slots)
+  claim @bracket.ends_before(@rounds.size)
 
 // A result that can't be entered.
 pub data Refused { why: Text }
@@ -23,6 +27,10 @@ table verb(extent: Extent) -> Str {
 }
 
 pub fn parse(text: Str) -> Pool {
+  claim if succeeds {
+    sections.split(text) returns file and result.teams.are_listed_in(file.rows_of(:bracket))
+  }
+
   file = sections.split(text)
   entered = teams.read(file.rows_of(:bracket))
   rules = rounds.read(file.rows_of(:rounds), entered)

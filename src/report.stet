@@ -1,8 +1,9 @@
 // The tables that the commands print.
 import unicode
-import ./bracket { Team }
+import ./bracket { Team, has_lost }
 import ./forecast { Forecast }
 import ./fraction { Fraction }
+import ./odds { weight_of }
 import ./pool { Pool }
 import ./sheet
 import ./stakes { Stakes }
@@ -34,36 +35,57 @@ fn Style.table(self, rows: [List<Text>], text_columns: Int) -> Text {
 }
 
 // A team's chance of reaching each round after the first, and then of the title.
-data Prospects { team: Team, chances: List<Fraction> }
+data Prospects { team: Team, rounds: List<Fraction>, title: Fraction }
 
 fn is_ahead(one: Prospects, other: Prospects) -> Bool {
-  for column in reverse 0..one.chances.size {
-    order = one.chances[column].compare(other.chances[column])
-    if order != 0 { return order > 0 }
+  var order = one.title.compare(other.title)
+  for at in reverse 0..one.rounds.size {
+    if order == 0 { order = one.rounds[at].compare(other.rounds[at]) }
   }
 
-  false
+  order > 0
+}
+
+// The rows of the odds table, with the likeliest champion first.
+fn ranking(pool: Pool) -> List<Prospects> {
+  // Each team in the file has one row.
+  claim result.size == pool.teams.count()
+  claim every team in 0..pool.teams.count() { result.count(row => row.team == team) == 1 }
+
+  // The rows' title chances add up to one, and a team that has lost has none.
+  claim every row in result {
+    result.sum(other => other.title.top.value()) == row.title.bottom.value()
+  }
+
+  claim every row in result {
+    if has_lost(pool.bracket, row.team) { row.title.top.value() == 0 }
+  }
+
+  outlook = Forecast(pool.bracket, pool.estimates)
+  var rows = List.filled_by(pool.teams.count(), team => Prospects {
+    team,
+    rounds: List.filled_by(pool.rounds.size - 1, at => outlook.reaches(team, at + 1)),
+    title: outlook.title.chance(team),
+  })
+
+  prove rows.sum(row => row.title.top.value())
+    == range_list(0, pool.teams.count()).sum(team => weight_of(outlook.title.shares, team))
+  prove every row in rows { row.title.bottom == outlook.title.whole }
+  rows.sort_with(is_ahead)
+  prove rows.sum(row => row.title.top.value()) == outlook.title.whole.value()
+  prove every row in rows { row.title.bottom == outlook.title.whole }
+  rows
 }
 
 pub fn odds(pool: Pool, style: Style) -> Text {
-  outlook = Forecast(pool.bracket, pool.estimates)
-  var ranking = List.filled_by(pool.teams.count(), team => {
-    var chances = List<Fraction>()
-    for round in 1..pool.rounds.size { chances.push(outlook.reaches(team, round)) }
-    chances.push(outlook.title.chance(team))
-    Prospects { team, chances }
-  })
-
-  ranking.sort_with(is_ahead)
-
   var rows: List<List<Text>> = [["Team"]]
   for rules in pool.rounds[1..] { rows[0].push(rules.name) }
   rows[0].push("Title")
 
-  for prospects in ranking {
+  for prospects in ranking(pool) {
     is_out = pool.bracket.is_out(prospects.team)
     var row: List<Text> = [pool.teams.name(prospects.team)]
-    for chance in prospects.chances {
+    for chance in prospects.rounds + [prospects.title] {
       row.push(if is_out and chance.top.is_zero() { "out" } else { style.chance(chance) })
     }
 

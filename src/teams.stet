@@ -1,6 +1,6 @@
 // Reads the [bracket] section: who's playing, and where the byes are.
 import unicode
-import ./bracket { Team }
+import ./bracket { Team, teams_in }
 import ./sections { Mistake, Row }
 
 pub type Seed = Int where it >= 1
@@ -12,12 +12,26 @@ pub type Teams {
   pub readonly slots: List<Bool> = [],        // from the top: true for a team, and false for a bye
   by_key: Map<Text, Team> = Map(),
 }
+  claim @entrants.size == teams_in(@slots)
+
+  // A name leads to the team that has it, so no two teams share one.
+  claim every key, team in @by_key {
+    team < @entrants.size and unicode.name_key(@entrants[team].name) == key
+  }
+  claim every team, entrant in @entrants { @by_key.get(unicode.name_key(entrant.name)) == team }
 
 pub fn Teams.count(self) -> Size { @entrants.size }
 
 pub fn Teams.name(self, team: Team) -> Str { @entrants[team].name }
 
-pub fn Teams.find(self, name: Str) -> Team? { @by_key.get(unicode.name_key(name)) }
+pub fn Teams.find(self, name: Str) -> Team? {
+  claim if result is some(team) { team < @entrants.size }
+  claim every team, entrant in @entrants {
+    (result == team) == (unicode.name_key(entrant.name) == unicode.name_key(name))
+  }
+
+  @by_key.get(unicode.name_key(name))
+}
 
 // Finds a team that a later section names.
 pub fn Teams.named_in(self, row: Row, name: Str) -> Team {
@@ -32,12 +46,24 @@ pub fn Teams.round_count(self) -> Size {
   rounds
 }
 
+// Each row is a slot, which holds a bye or else the team that the row names.
+pub spec fn Teams.are_listed_in(self, rows: [Row]) -> Bool {
+  @slots.size == rows.size and every slot, row in rows {
+    @slots[slot] == not row.cells[0].equals_no_case_ascii("bye")
+      and if @slots[slot] {
+        @entrants.get(teams_in(@slots[..slot]))?.name == row.cells[0]
+      }
+  }
+}
+
 pub fn read(rows: [Row]) -> Teams {
+  claim if succeeds { result.are_listed_in(rows) and result.count() >= 2 }
+
   var teams = Teams {}
-  for row in rows {
-    is_bye = row.cells[0].equals_no_case_ascii("bye")
-    teams.slots.push(not is_bye)
-    if not is_bye { teams.add(row) }
+  for slot, row in rows {
+    invariant teams.are_listed_in(rows[..slot])
+
+    if row.cells[0].equals_no_case_ascii("bye") { teams.slots.push(false) } else { teams.add(row) }
   }
 
   if teams.count() < 2 {
@@ -73,6 +99,7 @@ fn Teams.add(edit self, row: Row) {
 
   @by_key[unicode.name_key(name)] = @count()
   @entrants.push(Entrant { name, seed })
+  @slots.push(true)
 }
 
 fn parse_seed(text: Str) -> Seed? { Seed.of(try text.to_int()) }
