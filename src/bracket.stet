@@ -201,12 +201,41 @@ pub type Refusal =
 // How a match stands after a result. It's over if the winner needs no more games.
 pub data Standing { round: Round, winner_needs: Size, loser_needs: WinsNeeded }
 
+// The bracket after a result, which counts only in the match that its two teams are playing. That
+// ends if the winner needed just this game, or if the result is of the whole series.
+pub spec fn played(bracket: Bracket, real: Result) -> Bracket {
+  claim result.first() == bracket.first() and result.end() == bracket.end()
+  claim match (bracket, result) {
+    (:winner_of(was), :winner_of(now)) => now.round == was.round
+    else => result == bracket
+  }
+
+  :winner_of(decider) = bracket else return bracket
+  if not are_playing(bracket, real.winner, real.loser) { return bracket }
+
+  var after = decider
+  if are_playing(decider.upper, real.winner, real.loser) {
+    after.upper = played(decider.upper, real)
+  } else if are_playing(decider.lower, real.winner, real.loser) {
+    after.lower = played(decider.lower, real)
+  } else if real.extent == :game and decider.upper.has(real.winner) and decider.upper_needs > 1 {
+    after.upper_needs -= 1
+  } else if real.extent == :game and decider.lower.has(real.winner) and decider.lower_needs > 1 {
+    after.lower_needs -= 1
+  } else {
+    after.winner = real.winner
+  }
+
+  :winner_of(after)
+}
+
 // Enters a real result.
 pub fn Bracket.record(edit self, real: Result) -> Standing {
   require @has(real.winner) and @has(real.loser)
 
   claim succeeds == are_playing(old self, real.winner, real.loser)
   claim if fails { self == old self }
+  claim self == played(old self, real)
 
   // No team plays itself, or plays on after it's been knocked out.
   claim if succeeds {

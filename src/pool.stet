@@ -1,8 +1,10 @@
 // A pool's file as a whole: reading it, and entering results.
-import ./bracket { Bracket, Extent, Refusal, Result, Standing, Team, keeps_slots }
+import ./bracket {
+  Bracket, Extent, Refusal, Result, Standing, Team, are_playing, is_unplayed, keeps_slots, played,
+}
 import ./estimates { Estimates }
 import ./rounds { Rules }
-import ./sections { Mistake, Row }
+import ./sections { Mistake, Row, Section }
 import ./teams { Teams }
 
 pub type Pool {
@@ -26,17 +28,49 @@ table verb(extent: Extent) -> Str {
   :series => "knocked out"
 }
 
+// The result that has these names for its teams, if they're both in the pool.
+pub spec fn named(teams: Teams, winner: Str, loser: Str, extent: Extent) -> Result? {
+  Result { winner: try teams.find(winner), loser: try teams.find(loser), extent }
+}
+
+// The result that a row of [results] gives, if it's well formed.
+pub spec fn typed(teams: Teams, row: Row) -> Result? {
+  [winner, word, loser] = row.cells else return none
+  if word.equals_no_case_ascii("beat") { return named(teams, winner, loser, :game) }
+  if word.equals_no_case_ascii("knocked out") { return named(teams, winner, loser, :series) }
+  none
+}
+
+// The bracket after a result, or none unless its two teams were playing each other.
+pub spec fn after_result(before: Bracket, given: Result?) -> Bracket? {
+  real = try given
+  if are_playing(before, real.winner, real.loser) { played(before, real) } else { none }
+}
+
+// The same, for each of these rows in turn.
+pub spec fn after_rows(start: Bracket, teams: Teams, rows: [Row]) -> Bracket? {
+  last = rows.last() else return start
+  after_result(try after_rows(start, teams, rows[..rows.size - 1]), typed(teams, last))
+}
+
 pub fn parse(text: Str) -> Pool {
   claim if succeeds {
     sections.split(text) returns file and result.teams.are_listed_in(file.rows_of(:bracket))
+  }
+
+  // The bracket is the draw, with just the file's results. Each was between teams that were
+  // playing.
+  claim if succeeds {
+    sections.split(text) returns file
+      and draw(result.teams, result.rounds) is some(drawn)
+      and after_rows(drawn, result.teams, file.rows_of(:results)) == result.bracket
   }
 
   file = sections.split(text)
   entered = teams.read(file.rows_of(:bracket))
   rules = rounds.read(file.rows_of(:rounds), entered)
   chances = estimates.read(file.rows_of(:chances), entered)
-  drawn = bracket.draw(entered.slots, rules.map(round => round.wins_needed))
-    else panic("there are at least two teams")
+  drawn = draw(entered, rules) else panic("there are at least two teams")
 
   var pool = Pool {
     teams: entered,
@@ -46,17 +80,54 @@ pub fn parse(text: Str) -> Pool {
     ends_in_results: file.last == :results,
   }
 
-  for row in file.rows_of(:results) { pool.read_result(row) }
+  pool.read_results(file.rows_of(:results))
   pool
+}
+
+pub fn draw(entered: Teams, rules: [Rules]) -> Bracket? {
+  claim if result is some(drawn) { is_unplayed(drawn, rules.map(round => round.wins_needed)) }
+
+  bracket.draw(entered.slots, rules.map(round => round.wins_needed))
 }
 
 // A pool with one more result: its file, and a sentence that says what was entered.
 pub data Entered { pool: Pool, text: Text, summary: Text }
 
+// What has to follow a file's text to add a result. `last` is the section that the text ends in.
+pub spec fn addition(text: Str, last: Section?, teams: Teams, real: Result) -> [u8] {
+  require real.winner < teams.count() and real.loser < teams.count()
+
+  newline = if text.contains("\r\n") { "\r\n" } else { "\n" }
+  line_end = if text.ends_with("\n") { "" } else { newline }
+  heading = if last == :results { "" } else { newline + "[results]" + newline }
+  word = if real.extent == :game { ", beat, " } else { ", knocked out, " }
+  line_end
+    + heading
+    + teams.entrants[real.winner].name
+    + word
+    + teams.entrants[real.loser].name
+    + newline
+}
+
 // Adds a result to the end of a pool's file.
 pub fn enter(text: Str, winner: Str, loser: Str, extent: Extent) -> Entered {
   // Nothing that was in the file is lost or changed.
   claim if succeeds { result.text.starts_with(text) }
+
+  // A result is accepted just when the file is sound, and has its two teams playing each other.
+  claim if parse(text) fails _ { fails Mistake }
+  claim if parse(text) returns before {
+    after = after_result(before.bracket, named(before.teams, winner, loser, extent))
+    if succeeds { after == result.pool.bracket } else { after is none }
+  }
+
+  // All that's added is that result's line, below a heading if it needs one.
+  claim if succeeds {
+    parse(text) returns before
+      and sections.split(text) returns file
+      and named(before.teams, winner, loser, extent) is some(real)
+      and result.text == text + addition(text, file.last, before.teams, real)
+  }
 
   var pool = parse(text)
   real = pool.result_of(winner, loser, extent)
@@ -83,7 +154,25 @@ fn Pool.summarize(self, real: Result, standing: Standing) -> Text {
   "{rules.name}: {winner} beat {loser}, which makes it {score}."
 }
 
+fn Pool.read_results(edit self, rows: [Row]) {
+  // The rows are accepted just when each is a result between teams that are then playing.
+  claim if succeeds {
+    after_rows(old @bracket, @teams, rows) == @bracket
+  } else {
+    after_rows(old @bracket, @teams, rows) is none
+  }
+
+  for at, row in rows {
+    invariant after_rows(old @bracket, @teams, rows[..at]) == @bracket
+
+    @read_result(row)
+  }
+}
+
 fn Pool.read_result(edit self, row: Row) {
+  spec after = after_result(old @bracket, typed(old @teams, row))
+  claim if succeeds { after == @bracket } else { after is none }
+
   usage = "expected a result such as \"Owls, beat, Foxes\" or \"Owls, knocked out, Foxes\""
   [winner, word, loser] = row.cells else fail row.mistake(usage)
   extent = Extent.all.first_where(known => word.equals_no_case_ascii(verb(known)))

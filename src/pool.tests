@@ -89,3 +89,41 @@ test "a result is accepted just when the model has the two teams playing" (sampl
     }
   }
 }
+
+// Pieces of names that look like the file's own marks, or that are trimmed or folded.
+table Piece  | text: Str {
+  letter     | "a"
+  capital    | "A"
+  space      | " "
+  wide_space | "\u{3000}"
+  hash       | "#"
+  heading    | "[results]"
+  verb       | "beat"
+  quote      | `"`
+  accent     | "\u{301}"
+  sharp_s    | "ß"
+  dotted_i   | "İ"
+  order_mark | "\u{feff}"
+}
+
+type OddName = List<Piece> where 1 <= it.size <= 3
+
+// How a file may end, after its last chance.
+const endings: List<Text> = [
+  "", "\n", "\r", "\r\n", "\n# end", "\n[results]", "\n[results]\n[rounds]",
+]
+
+test "a result reads back, whatever the names and however the file ends" (
+  upper: OddName,
+  lower: OddName,
+  extent: Extent,
+) {
+  [winner, loser] = [upper, lower].map(name => name.map(piece => piece.text).join(""))
+    else panic("there are two names")
+  for ending in endings {
+    text = "[bracket]\n{loser}, 1\n{winner}, 2\n[chances]\n,{winner}\n{loser}, 1/3{ending}"
+    _ = parse(text) catch _ { continue }
+    entered = enter(text, winner, loser, extent)
+    expect entered.pool.bracket.winner() == 1 and parse(entered.text) == entered.pool
+  }
+}
