@@ -28,7 +28,19 @@ Entry is cli.Cli
 
 type OutputLost { why: Text }
 
+// Only `save_result` changes a file.
+claim never uses files except [files.read, save_result]
+
 fn run(options: Options) {
+  // Only `result` saves anything, and it saves just the result that it was given.
+  claim save_result.calls.size <= 1
+  claim before save_result(_, winner, loser, extent) {
+    options.command is :result(_, given_winner, given_loser, entry)
+      and winner == given_winner
+      and loser == given_loser
+      and (extent == :series) == entry.series
+  }
+
   style: report.Style = if options.exact { :exact } else { :rounded }
   output = match options.command {
     :odds(file) => report.odds(load(file.path()), style)
@@ -51,8 +63,19 @@ fn load(path: Path) -> pool.Pool { pool.parse(io.read_text(path)) }
 
 // Other runs wait while this one checks its result and saves it.
 fn save_result(path: Path, winner: Str, loser: Str, extent: Extent) -> pool.Entered {
+  claim never uses files except [io.update]
+  claim io.update.calls.size <= 1
+
   var saved: pool.Entered? = none
   io.update(path, contents => {
+    // What's saved is the file as it was just read, with this result entered.
+    claim if succeeds {
+      contents is some(was)
+        and was.utf8() is some(before)
+        and pool.enter(before, winner, loser, extent) returns after
+        and result == after.text.bytes
+    }
+
     bytes = contents else fail io.error(path, :missing)
     text = bytes.utf8() else fail io.error(path, :not_utf8)
     entered = pool.enter(text, winner, loser, extent)
