@@ -1,8 +1,15 @@
 // Exact fractions that are never negative, as people type and read them.
 import big { Nat }
+import ./ratio { Ratio }
 
 // A fraction needn't be in lowest terms, so compare two of them with `compare`.
 pub data Fraction { top: Nat, bottom: Nat } where not bottom.is_zero()
+
+pub spec fn Fraction.value(self) -> Ratio { Ratio { top: @top.value(), bottom: @bottom.value() } }
+
+pub spec fn Fraction.is_exactly(self, wanted: Ratio) -> Bool {
+  wanted.amounts_to(@top.value(), @bottom.value())
+}
 
 pub fn nat(n: Int) -> Nat {
   require n >= 0
@@ -58,6 +65,8 @@ pub fn Fraction.common_bottom(self, whole: Nat) -> Nat {
 pub fn Fraction.top_over(self, whole: Nat) -> Nat { @top.mul(divide_exactly(whole, @bottom)) }
 
 pub fn divide_exactly(dividend: Nat, divisor: Nat) -> Nat {
+  claim divisor.value() > 0 and result.value() * divisor.value() == dividend.value()
+
   division = dividend.div_rem(divisor) else panic("the divisor isn't zero")
   if not division.remainder.is_zero() { panic("the division leaves nothing over") }
   division.quotient

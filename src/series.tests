@@ -8,18 +8,19 @@ expect win_chance(Fraction(1, 2), 4, 1).exact() == "1/16"
 expect win_chance(Fraction(1, 2), 50, 50).exact() == "1/2"
 
 // Plays out every order of wins and losses. Returns tenths to the power of the most games left.
-fn played_out(tenths: Int, needs: Int, rival_needs: Int) -> Int {
+fn by_each_game(tenths: Int, needs: Int, rival_needs: Int) -> Int {
   if rival_needs == 0 { return 0 }
   if needs == 0 { return 10.pow(rival_needs - 1) }
-  tenths * played_out(tenths, needs - 1, rival_needs)
-    + (10 - tenths) * played_out(tenths, needs, rival_needs - 1)
+  tenths * by_each_game(tenths, needs - 1, rival_needs)
+    + (10 - tenths) * by_each_game(tenths, needs, rival_needs - 1)
 }
 
 test "agrees with playing out every game, from any score" {
   for tenths in 0..=10 {
     for needs in 1..=5 {
       for rival_needs in 1..=5 {
-        expected = Fraction(played_out(tenths, needs, rival_needs), 10.pow(needs + rival_needs - 1))
+        expected =
+          Fraction(by_each_game(tenths, needs, rival_needs), 10.pow(needs + rival_needs - 1))
         expect win_chance(Fraction(tenths, 10), needs, rival_needs).compare(expected) == 0
       }
     }
