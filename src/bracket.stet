@@ -61,6 +61,13 @@ pub fn Bracket.ends_before(self, round: Round) -> Bool {
   }
 }
 
+pub spec fn height(bracket: Bracket) -> Int {
+  claim result >= 0
+
+  :winner_of(decider) = bracket else return 0
+  decider.round + 1
+}
+
 // The team that has come through, if that's settled.
 pub fn Bracket.winner(self) -> Team? {
   match self {
@@ -158,6 +165,32 @@ pub spec fn has_lost(bracket: Bracket, team: Team) -> Bool {
   (played and decider.winner is some(winner) and winner != team)
     or has_lost(decider.upper, team)
     or has_lost(decider.lower, team)
+}
+
+// The teams that may yet come through this part of the bracket, from the top down.
+pub spec fn still_in(bracket: Bracket) -> [Team] {
+  claim every team in result { bracket.has(team) and not has_lost(bracket, team) }
+  claim every team in bracket.first()..bracket.end() { has_lost(bracket, team) or result.has(team) }
+  claim every j in 0..result.size {
+    every i in 0..j { result[i] < result[j] }
+  }
+
+  :winner_of(decider) = bracket else return [bracket.first()]
+  if decider.winner is some(team) { return [team] }
+  still_in(decider.upper) + still_in(decider.lower)
+}
+
+// The half of a match that a team comes from, and the half that its rival does.
+pub spec fn Match.half_of(self, team: Team) -> Bracket {
+  if team < @upper.end() { @upper } else { @lower }
+}
+
+pub spec fn Match.half_against(self, team: Team) -> Bracket {
+  if team < @upper.end() { @lower } else { @upper }
+}
+
+pub spec fn Match.needs(self, team: Team) -> Int {
+  if team < @upper.end() { @upper_needs } else { @lower_needs }
 }
 
 // The two teams have both reached the same match, and it isn't over.

@@ -2,6 +2,7 @@
 // other.
 import ./bracket { Team }
 import ./fraction { Fraction }
+import ./ratio { Ratio }
 import ./sections { Mistake, Row }
 import ./teams { Teams }
 
@@ -9,8 +10,17 @@ import ./teams { Teams }
 // team's chance against each team with a lower number.
 pub type Estimates { against_earlier: List<List<Fraction>> }
 
+// A team's chance of winning one game against another.
+pub spec fn Estimates.game(self, winner: Team, loser: Team) -> Ratio {
+  row = @against_earlier.get(max(winner, loser)) else []
+  stored = row.get(min(winner, loser))?.value() else Ratio.whole(0)
+  if winner > loser { stored } else { stored.complement() }
+}
+
 pub fn Estimates.chance(self, winner: Team, loser: Team) -> Fraction {
   require winner != loser
+  claim result.value() == @game(winner, loser)
+  claim result.value().complement() == @game(loser, winner)
 
   if winner > loser {
     @against_earlier[winner][loser]

@@ -1,8 +1,12 @@
 // Works up the bracket, to find who may meet whom and who advances.
-import ./bracket { Bracket, Match, Round, Team, has_lost }
+part proofs/forecast
+
+import ./bracket { Bracket, Match, Round, Team, has_lost, still_in }
+import ./chances { advances, beats, meets_and_beats }
 import ./estimates { Estimates }
 import ./fraction { Fraction }
-import ./odds { Odds, Pairings, Share, weight_of }
+import ./odds { Half, Odds, Pairings, Share, is_table, weighed, weight_of, winning_weight }
+import ./ratio
 import ./series
 
 // A match, for which the teams `first..end` were drawn.
@@ -18,6 +22,37 @@ pub data MatchOdds {
 // A match is listed after those that lead to it, and after those above it in its round.
 pub data Forecast { title: Odds, matches: List<MatchOdds> }
 
+// These odds have a share for each team that's still in, which is its chance of coming through.
+pub spec fn are_odds_of(odds: Odds, part: Bracket, estimates: Estimates) -> Bool {
+  odds.shares.size == still_in(part).size and every i, share in odds.shares {
+    share.team == still_in(part)[i]
+      and advances(part, estimates, share.team).amounts_to(share.weight.value(), odds.whole.value())
+  }
+}
+
+// The table has each team's chance against each rival, out of `whole`.
+pub spec fn are_wins_of(
+  half: Half,
+  rivals: Odds,
+  whole: Int,
+  decider: Match,
+  estimates: Estimates,
+) -> Bool {
+  is_table(half.wins, half.odds.shares.size, rivals.shares.size)
+    and every i, share in half.odds.shares {
+      every j, rival in rivals.shares {
+        beats(decider, estimates, share.team, rival.team).amounts_to(half.wins[i][j].value(), whole)
+      }
+    }
+}
+
+pub spec fn are_pairings_of(pairings: Pairings, decider: Match, estimates: Estimates) -> Bool {
+  are_odds_of(pairings.upper.odds, decider.upper, estimates)
+    and are_odds_of(pairings.lower.odds, decider.lower, estimates)
+    and are_wins_of(pairings.upper, pairings.lower.odds, pairings.whole.value(), decider, estimates)
+    and are_wins_of(pairings.lower, pairings.upper.odds, pairings.whole.value(), decider, estimates)
+}
+
 pub fn Forecast.new(bracket: Bracket, estimates: Estimates) -> Forecast {
   // The title chances add up to one, and a team that has lost has none.
   claim range_list(bracket.first(), bracket.end()).sum(team => weight_of(result.title.shares, team))
@@ -25,6 +60,8 @@ pub fn Forecast.new(bracket: Bracket, estimates: Estimates) -> Forecast {
   claim every team: Team {
     if has_lost(bracket, team) { result.title.chance(team).top.value() == 0 }
   }
+
+  claim are_odds_of(result.title, bracket, estimates)
 
   var matches = List<MatchOdds>()
   title = work_up(bracket, estimates, edit matches)
@@ -34,15 +71,13 @@ pub fn Forecast.new(bracket: Bracket, estimates: Estimates) -> Forecast {
 
 // Returns the odds of coming through this part of the bracket, and adds its matches to the list.
 fn work_up(bracket: Bracket, estimates: Estimates, edit matches: List<MatchOdds>) -> Odds {
-  claim every share in result.shares {
-    bracket.has(share.team) and not has_lost(bracket, share.team)
-  }
+  claim are_odds_of(result, bracket, estimates)
 
   :winner_of(decider) = bracket else return Odds.certain(bracket.first())
   upper = work_up(decider.upper, estimates, edit matches)
   lower = work_up(decider.lower, estimates, edit matches)
-  pairings = Pairings(upper, lower, (above, below) => upper_wins(decider, estimates, above, below))
-  winner = if decider.winner is some(team) { Odds.certain(team) } else { pairings.winner() }
+  pairings = pair_off(decider, estimates, upper, lower)
+  winner = winner_of(decider, proof_only(estimates), pairings)
   matches.push(MatchOdds {
     round: decider.round,
     first: bracket.first(),
@@ -55,8 +90,48 @@ fn work_up(bracket: Bracket, estimates: Estimates, edit matches: List<MatchOdds>
   winner
 }
 
+fn pair_off(decider: Match, estimates: Estimates, take upper: Odds, take lower: Odds) -> Pairings {
+  proved require are_odds_of(upper, decider.upper, estimates)
+  proved require are_odds_of(lower, decider.lower, estimates)
+  claim are_pairings_of(result, decider, estimates)
+
+  pairings = Pairings(upper, lower, (above, below) => upper_wins(decider, estimates, above, below))
+  prove every i, above in pairings.upper.odds.shares {
+    every j, below in pairings.lower.odds.shares {
+      beats(decider, estimates, above.team, below.team)
+          .amounts_to(pairings.upper.wins[i][j].value(), pairings.whole.value())
+        and beats(decider, estimates, below.team, above.team)
+          .amounts_to(pairings.lower.wins[j][i].value(), pairings.whole.value())
+    }
+  } by {
+    prove are_playable(decider, above.team, below.team)
+    shared_bottom_is_right(
+      decider,
+      estimates,
+      pairings,
+      i,
+      j,
+      upper_wins(decider, estimates, above.team, below.team),
+    )
+  }
+
+  pairings
+}
+
+fn winner_of(decider: Match, estimates: ProofOnly<Estimates>, pairings: Pairings) -> Odds {
+  proved require are_pairings_of(pairings, decider, estimates)
+  claim are_odds_of(result, :winner_of(decider), estimates)
+
+  if decider.winner is some(team) { return Odds.certain(team) }
+  winner = pairings.winner()
+  proof winner_is_right(decider, estimates, pairings, winner)
+  winner
+}
+
 // A real result stands even if the estimates gave it no chance.
 fn upper_wins(decider: Match, estimates: Estimates, above: Team, below: Team) -> Fraction {
+  claim if are_playable(decider, above, below) { splits(result, decider, estimates, above, below) }
+
   if decider.winner is some(team) {
     return Fraction(if team == above { 1 } else { 0 })
   }

@@ -62,7 +62,11 @@ pub fn Fraction.common_bottom(self, whole: Nat) -> Nat {
 }
 
 // Returns the top that this fraction has when it's written over `whole`, a multiple of its bottom.
-pub fn Fraction.top_over(self, whole: Nat) -> Nat { @top.mul(divide_exactly(whole, @bottom)) }
+pub fn Fraction.top_over(self, whole: Nat) -> Nat {
+  claim result.value() * @bottom.value() == @top.value() * whole.value()
+
+  @top.mul(divide_exactly(whole, @bottom))
+}
 
 pub fn divide_exactly(dividend: Nat, divisor: Nat) -> Nat {
   claim divisor.value() > 0 and result.value() * divisor.value() == dividend.value()

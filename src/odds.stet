@@ -5,6 +5,7 @@ part proofs/odds
 import big { Nat }
 import ./bracket { Team }
 import ./fraction { Fraction, nat }
+import ./ratio { Ratio }
 
 pub data Share { team: Team, weight: Nat }
 
@@ -20,7 +21,7 @@ pub spec fn Odds.has(self, team: Team) -> Bool {
 }
 
 pub fn Odds.certain(team: Team) -> Odds {
-  claim every share in result.shares { share.team == team }
+  claim result.shares is [share] and share.team == team and share.weight.value() == 1
 
   Odds { shares: [Share { team, weight: nat(1) }], whole: nat(1) }
 }
@@ -58,7 +59,7 @@ pub type Pairings { pub readonly upper: Half, pub readonly lower: Half, pub read
     }
   }
 
-spec fn is_table(rows: [List<Nat>], height: Int, width: Int) -> Bool {
+pub spec fn is_table(rows: [List<Nat>], height: Int, width: Int) -> Bool {
   rows.size == height and every row in rows { row.size == width }
 }
 
@@ -69,6 +70,13 @@ pub fn Pairings.new(
   chance: pure fn(Team, Team) -> Fraction,
 ) -> Pairings {
   claim result.upper.odds == old upper and result.lower.odds == old lower
+  claim every i, above in upper.shares {
+    every j, below in lower.shares {
+      given = chance(above.team, below.team)
+      result.upper.wins[i][j].value() * given.bottom.value()
+        == given.top.value() * result.whole.value()
+    }
+  }
 
   chances = upper.shares.map(above => lower.shares.map(below => chance(above.team, below.team)))
   var whole = nat(1)
@@ -88,9 +96,25 @@ pub fn Pairings.new(
   }
 }
 
+// The winner's odds list the upper half's teams and then the lower's, each with its weight.
+pub spec fn Pairings.lead_to(self, winner: Odds) -> Bool {
+  uppers = @upper.odds.shares.size
+  winner.whole.value() == @upper.odds.whole.value() * @lower.odds.whole.value() * @whole.value()
+    and winner.shares.size == uppers + @lower.odds.shares.size
+    and every at, share in winner.shares {
+      if at < uppers {
+        share.team == @upper.odds.shares[at].team
+          and share.weight.value() == winning_weight(@upper, @lower.odds, at)
+      } else {
+        share.team == @lower.odds.shares[at - uppers].team
+          and share.weight.value() == winning_weight(@lower, @upper.odds, at - uppers)
+      }
+    }
+}
+
 // Works out who wins the match.
 pub fn Pairings.winner(self) -> Odds {
-  claim every share in result.shares { @upper.odds.has(share.team) or @lower.odds.has(share.team) }
+  claim @lead_to(result)
 
   shares = advance(@upper, @lower.odds) + advance(@lower, @upper.odds)
   proof nothing_is_lost(self)
@@ -135,7 +159,7 @@ pub spec fn weighed(shares: [Share], amounts: [Nat], count: Int) -> Int {
   range_list(0, count).sum(j => shares[j].weight.value() * amounts[j].value())
 }
 
-spec fn winning_weight(half: Half, rivals: Odds, i: Int) -> Int {
+pub spec fn winning_weight(half: Half, rivals: Odds, i: Int) -> Int {
   if not is_table(half.wins, half.odds.shares.size, rivals.shares.size) { return 0 }
   if not (0 <= i < half.wins.size) { return 0 }
 

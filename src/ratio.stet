@@ -28,6 +28,13 @@ pub spec fn Ratio.times(self, other: Ratio) -> Ratio {
 // One minus this.
 pub spec fn Ratio.complement(self) -> Ratio { Ratio { top: @bottom - @top, bottom: @bottom } }
 
+pub spec fn sum(terms: [Ratio]) -> Ratio {
+  opaque
+
+  last = terms.last() else return Ratio.whole(0)
+  sum(terms[..terms.size - 1]).plus(last)
+}
+
 // The code keeps whole numbers over a shared bottom. These lemmas tie its steps to those above.
 
 pub proof fn is_itself(a: Ratio) { claim a.amounts_to(a.top, a.bottom) }
@@ -55,4 +62,19 @@ pub proof fn rewrite(a: Ratio, top: Int, bottom: Int, new_top: Int, new_bottom: 
   prove a.top * bottom == top * a.bottom
   prove (a.top * new_bottom) * bottom == (new_top * a.bottom) * bottom
   prove a.top * new_bottom == new_top * a.bottom
+}
+
+pub proof fn add_up(terms: [Ratio], tops: [Int], bottom: Int) {
+  require bottom > 0, terms.size == tops.size
+  require every i, term in terms { term.amounts_to(tops[i], bottom) }
+  decreases terms.size
+  claim sum(terms).amounts_to(tops.sum(), bottom)
+
+  unfold sum(terms)
+  if terms.size > 0 {
+    n = terms.size - 1
+    add_up(terms[..n], tops[..n], bottom)
+    add(sum(terms[..n]), terms[n], tops[..n].sum(), tops[n], bottom)
+    prove tops.sum() == tops[..n].sum() + tops[n]
+  }
 }

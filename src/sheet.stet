@@ -2,7 +2,7 @@
 part proofs/sheet
 
 import big { Nat }
-import ./bracket { Bracket, Match, Round, Team }
+import ./bracket { Bracket, Match, Round, Team, height }
 import ./fraction { nat }
 import ./stakes { Stakes }
 

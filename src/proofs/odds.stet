@@ -120,3 +120,30 @@ proof fn counted_once(share: Share, first: Int, end: Int) {
 
   if first < end { counted_once(share, first, end - 1) }
 }
+
+// Weighing some amounts adds up fractions that have those products for their tops.
+pub proof fn weighing_adds_up(
+  terms: [Ratio],
+  factor: Int,
+  shares: [Share],
+  amounts: [Nat],
+  bottom: Int,
+) {
+  require bottom > 0, terms.size == shares.size, amounts.size == shares.size
+  require every j, term in terms {
+    term.amounts_to(factor * shares[j].weight.value() * amounts[j].value(), bottom)
+  }
+
+  claim ratio.sum(terms).amounts_to(factor * weighed(shares, amounts, shares.size), bottom)
+
+  places = range_list(0, shares.size)
+  tops = places.map(j => factor * shares[j].weight.value() * amounts[j].value())
+  ratio.add_up(terms, tops, bottom)
+  sum_scaled(
+    places,
+    factor,
+    j => shares[j].weight.value() * amounts[j].value(),
+    j => factor * shares[j].weight.value() * amounts[j].value(),
+  )
+  prove tops.sum() == factor * weighed(shares, amounts, shares.size)
+}

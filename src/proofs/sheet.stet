@@ -29,13 +29,6 @@ spec fn most(bracket: Bracket, stakes: Stakes, end: Int) -> Int {
   max(most(bracket, stakes, end - 1), most_with(bracket, stakes, end - 1))
 }
 
-spec fn height(bracket: Bracket) -> Int {
-  claim result >= 0
-
-  :winner_of(decider) = bracket else return 0
-  decider.round + 1
-}
-
 proof fn most_is_highest(bracket: Bracket, stakes: Stakes, end: Int, champion: Int) {
   require bracket.first() <= champion < end
   decreases end
