@@ -193,6 +193,25 @@ pub spec fn Match.needs(self, team: Team) -> Int {
   if team < @upper.end() { @upper_needs } else { @lower_needs }
 }
 
+// The part of the bracket that a team has to come through to reach a round.
+pub spec fn part_before(bracket: Bracket, round: Int, team: Team) -> Bracket {
+  claim if bracket.has(team) { result.has(team) }
+
+  :winner_of(decider) = bracket else return bracket
+  if decider.round < round { return bracket }
+  if team < decider.upper.end() {
+    part_before(decider.upper, round, team)
+  } else {
+    part_before(decider.lower, round, team)
+  }
+}
+
+// Every match, each after those that lead to it.
+pub spec fn matches_in(bracket: Bracket) -> [Match] {
+  :winner_of(decider) = bracket else return []
+  matches_in(decider.upper) + matches_in(decider.lower) + [decider]
+}
+
 // The two teams have both reached the same match, and it isn't over.
 pub spec fn are_playing(bracket: Bracket, one: Team, other: Team) -> Bool {
   claim if result {

@@ -1,9 +1,14 @@
 // What the chances are, in terms of the bracket and the estimates alone. Only claims use this. It
 // shares no arithmetic with the code that it judges, so keep the two apart.
-import ./bracket { Bracket, Match, Team, has_lost, height, still_in }
+import ./bracket { Bracket, Match, Team, has_lost, height, part_before, still_in }
 import ./estimates { Estimates }
 import ./ratio { Ratio }
 import ./series
+
+// A team's chance of reaching a round.
+pub spec fn gets_to(bracket: Bracket, estimates: Estimates, round: Int, team: Team) -> Ratio {
+  advances(part_before(bracket, round, team), estimates, team)
+}
 
 // A team's chance of coming through a part of the bracket, against one rival or another.
 pub spec fn advances(part: Bracket, estimates: Estimates, team: Team) -> Ratio {

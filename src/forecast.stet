@@ -1,8 +1,11 @@
 // Works up the bracket, to find who may meet whom and who advances.
 part proofs/forecast
 
-import ./bracket { Bracket, Match, Round, Team, has_lost, still_in }
-import ./chances { advances, beats, meets_and_beats }
+import ./bracket {
+  Bracket, Match, Round, Team, has_lost, last_on_way, last_on_way_decides, matches_in, part_before,
+  still_in,
+}
+import ./chances { advances, beats, gets_to, meets_and_beats }
 import ./estimates { Estimates }
 import ./fraction { Fraction }
 import ./odds { Half, Odds, Pairings, Share, is_table, weighed, weight_of, winning_weight }
@@ -20,7 +23,14 @@ pub data MatchOdds {
 }
 
 // A match is listed after those that lead to it, and after those above it in its round.
-pub data Forecast { title: Odds, matches: List<MatchOdds> }
+pub type Forecast {
+  pub readonly title: Odds,
+  pub readonly matches: List<MatchOdds>,
+  pub readonly bracket: ProofOnly<Bracket>,
+  pub readonly estimates: ProofOnly<Estimates>,
+}
+  claim are_odds_of(@title, @bracket, @estimates)
+  claim are_matches_of(@matches, @bracket, @estimates)
 
 // These odds have a share for each team that's still in, which is its chance of coming through.
 pub spec fn are_odds_of(odds: Odds, part: Bracket, estimates: Estimates) -> Bool {
@@ -53,6 +63,20 @@ pub spec fn are_pairings_of(pairings: Pairings, decider: Match, estimates: Estim
     and are_wins_of(pairings.lower, pairings.upper.odds, pairings.whole.value(), decider, estimates)
 }
 
+pub spec fn MatchOdds.is_for(self, decider: Match, estimates: Estimates) -> Bool {
+  @round == decider.round
+    and @first == decider.upper.first()
+    and @end == decider.lower.end()
+    and @is_over == (decider.winner is not none)
+    and are_pairings_of(@pairings, decider, estimates)
+    and are_odds_of(@winner, :winner_of(decider), estimates)
+}
+
+pub spec fn are_matches_of(found: [MatchOdds], part: Bracket, estimates: Estimates) -> Bool {
+  found.size == matches_in(part).size
+    and every at, decider in matches_in(part) { found[at].is_for(decider, estimates) }
+}
+
 pub fn Forecast.new(bracket: Bracket, estimates: Estimates) -> Forecast {
   // The title chances add up to one, and a team that has lost has none.
   claim range_list(bracket.first(), bracket.end()).sum(team => weight_of(result.title.shares, team))
@@ -61,17 +85,19 @@ pub fn Forecast.new(bracket: Bracket, estimates: Estimates) -> Forecast {
     if has_lost(bracket, team) { result.title.chance(team).top.value() == 0 }
   }
 
-  claim are_odds_of(result.title, bracket, estimates)
+  claim result.bracket == bracket and result.estimates == estimates
 
   var matches = List<MatchOdds>()
   title = work_up(bracket, estimates, edit matches)
   proof odds.adds_up_by_team(title.shares, bracket.first(), bracket.end())
-  Forecast { title, matches }
+  Forecast { title, matches, bracket: proof_only(bracket), estimates: proof_only(estimates) }
 }
 
 // Returns the odds of coming through this part of the bracket, and adds its matches to the list.
 fn work_up(bracket: Bracket, estimates: Estimates, edit matches: List<MatchOdds>) -> Odds {
   claim are_odds_of(result, bracket, estimates)
+  claim (old matches).is_prefix_of(matches)
+  claim are_matches_of(matches[(old matches).size..], bracket, estimates)
 
   :winner_of(decider) = bracket else return Odds.certain(bracket.first())
   upper = work_up(decider.upper, estimates, edit matches)
@@ -139,11 +165,30 @@ fn upper_wins(decider: Match, estimates: Estimates, above: Team, below: Team) ->
   series.win_chance(estimates.chance(above, below), decider.upper_needs, decider.lower_needs)
 }
 
+pub fn Forecast.wins_title(self, team: Team) -> Fraction {
+  claim result.is_exactly(advances(@bracket, @estimates, team))
+  claim result.top.value() == weight_of(@title.shares, team) and result.bottom == @title.whole
+
+  proof chance_is_right(@title, @bracket, @estimates, team)
+  @title.chance(team)
+}
+
 // A team reaches a round by winning the last match that it could have before that round.
 pub fn Forecast.reaches(self, team: Team, round: Round) -> Fraction {
-  last_match = @matches.last_where(found => found.round < round and found.first <= team < found.end)
+  proved require @bracket.has(team)
+  claim result.is_exactly(gets_to(@bracket, @estimates, round, team))
+
+  proof last_on_way_decides(@bracket, round, team)
+  prove every at, found in @matches {
+    (found.round < round and found.first <= team < found.end)
+      == matches_in(@bracket)[at].is_on_way(round, team)
+  }
+
+  at = @matches.find_last_where(found => found.round < round and found.first <= team < found.end)
     else return Fraction(1)
-  last_match.winner.chance(team)
+  prove at == last_on_way(@bracket, round, team)
+  proof chance_is_right(@matches[at].winner, part_before(@bracket, round, team), @estimates, team)
+  @matches[at].winner.chance(team)
 }
 
 pub data Meeting { upper: Team, lower: Team, chance: Fraction }

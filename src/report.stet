@@ -1,6 +1,7 @@
 // The tables that the commands print.
 import unicode
 import ./bracket { Team, has_lost }
+import ./chances { advances, gets_to }
 import ./forecast { Forecast }
 import ./fraction { Fraction }
 import ./odds { weight_of }
@@ -37,6 +38,16 @@ fn Style.table(self, rows: [List<Text>], text_columns: Int) -> Text {
 // A team's chance of reaching each round after the first, and then of the title.
 data Prospects { team: Team, rounds: List<Fraction>, title: Fraction }
 
+spec fn Prospects.is_right(self, pool: Pool) -> Bool {
+  opaque
+
+  @title.is_exactly(advances(pool.bracket, pool.estimates, @team))
+    and @rounds.size == pool.rounds.size - 1
+    and every at, chance in @rounds {
+      chance.is_exactly(gets_to(pool.bracket, pool.estimates, at + 1, @team))
+    }
+}
+
 fn is_ahead(one: Prospects, other: Prospects) -> Bool {
   var order = one.title.compare(other.title)
   for at in reverse 0..one.rounds.size {
@@ -52,6 +63,9 @@ fn ranking(pool: Pool) -> List<Prospects> {
   claim result.size == pool.teams.count()
   claim every team in 0..pool.teams.count() { result.count(row => row.team == team) == 1 }
 
+  // Each chance in a row is its team's.
+  claim every row in result { row.is_right(pool) }
+
   // The rows' title chances add up to one, and a team that has lost has none.
   claim every row in result {
     result.sum(other => other.title.top.value()) == row.title.bottom.value()
@@ -65,12 +79,13 @@ fn ranking(pool: Pool) -> List<Prospects> {
   var rows = List.filled_by(pool.teams.count(), team => Prospects {
     team,
     rounds: List.filled_by(pool.rounds.size - 1, at => outlook.reaches(team, at + 1)),
-    title: outlook.title.chance(team),
+    title: outlook.wins_title(team),
   })
 
   prove rows.sum(row => row.title.top.value())
     == range_list(0, pool.teams.count()).sum(team => weight_of(outlook.title.shares, team))
   prove every row in rows { row.title.bottom == outlook.title.whole }
+  prove every row in rows { row.is_right(pool) }
   rows.sort_with(is_ahead)
   prove rows.sum(row => row.title.top.value()) == outlook.title.whole.value()
   prove every row in rows { row.title.bottom == outlook.title.whole }

@@ -1,4 +1,4 @@
-// Why drawing a bracket half by half keeps each team in its slot.
+// Why drawing a bracket half by half keeps each team in its slot, and where its matches are listed.
 part of bracket
 
 // The bracket is made of the brackets for the two halves of these slots.
@@ -99,5 +99,58 @@ proof fn drawing_keeps_slots(bracket: Bracket, slots: [Bool], rounds: Int) {
     }
   } by {
     meet_by_slot(bracket, slots, rounds, above, below)
+  }
+}
+
+// This match is one that the team may play in before that round.
+pub spec fn Match.is_on_way(self, round: Int, team: Team) -> Bool {
+  @round < round and @upper.first() <= team < @lower.end()
+}
+
+proof fn matches_are_inside(bracket: Bracket) {
+  claim every listed in matches_in(bracket) {
+    bracket.first() <= listed.first
+      and listed.end <= bracket.end()
+      and listed.round < height(bracket)
+  }
+
+  if bracket is :winner_of(decider) {
+    matches_are_inside(decider.upper)
+    matches_are_inside(decider.lower)
+  }
+}
+
+// Where `matches_in` lists the last match on a team's way to a round, or -1 if there's none.
+pub spec fn last_on_way(bracket: Bracket, round: Int, team: Team) -> Int {
+  claim -1 <= result < matches_in(bracket).size
+
+  :winner_of(decider) = bracket else return -1
+  if decider.round < round { return matches_in(bracket).size - 1 }
+  if team < decider.upper.end() { return last_on_way(decider.upper, round, team) }
+  at = last_on_way(decider.lower, round, team)
+  if at < 0 { -1 } else { matches_in(decider.upper).size + at }
+}
+
+pub proof fn last_on_way_decides(bracket: Bracket, round: Int, team: Team) {
+  require bracket.has(team)
+
+  spec matches = matches_in(bracket)
+  spec at = last_on_way(bracket, round, team)
+  claim every later in at + 1..matches.size { not matches[later].is_on_way(round, team) }
+  claim if at < 0 {
+    part_before(bracket, round, team) == :team(team)
+  } else {
+    part_before(bracket, round, team) == :winner_of(matches[at])
+      and matches[at].is_on_way(round, team)
+  }
+
+  if bracket is :winner_of(decider) {
+    matches_are_inside(decider.upper)
+    matches_are_inside(decider.lower)
+    if team < decider.upper.end() {
+      last_on_way_decides(decider.upper, round, team)
+    } else {
+      last_on_way_decides(decider.lower, round, team)
+    }
   }
 }

@@ -158,3 +158,25 @@ proof fn winner_is_right(decider: Match, estimates: Estimates, pairings: Pairing
     }
   }
 }
+
+// A team has at most one share, and has none just when it's out.
+proof fn chance_is_right(given: Odds, part: Bracket, estimates: Estimates, team: Team) {
+  require are_odds_of(given, part, estimates)
+  claim advances(part, estimates, team)
+    .amounts_to(weight_of(given.shares, team), given.whole.value())
+
+  if still_in(part).find(team) is some(at) {
+    prove every i, share in given.shares { (share.team == team) == (i == at) }
+    sum_differs_at(
+      given.shares,
+      at,
+      share => if share.team == team { share.weight.value() } else { 0 },
+      _ => 0,
+    )
+    prove weight_of(given.shares, team) == given.shares[at].weight.value()
+  } else {
+    prove not part.has(team) or has_lost(part, team)
+    prove weight_of(given.shares, team) == 0
+    unfold advances(part, estimates, team)
+  }
+}
