@@ -206,6 +206,12 @@ pub spec fn part_before(bracket: Bracket, round: Int, team: Team) -> Bracket {
   }
 }
 
+// The team is drawn for a match in this round, and no result rules out its winning that.
+pub spec fn can_win(bracket: Bracket, round: Int, team: Team) -> Bool {
+  part = part_before(bracket, round + 1, team)
+  part is :winner_of(decider) and decider.round == round and not has_lost(part, team)
+}
+
 // Every match, each after those that lead to it.
 pub spec fn matches_in(bracket: Bracket) -> [Match] {
   :winner_of(decider) = bracket else return []

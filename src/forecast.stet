@@ -178,17 +178,29 @@ pub fn Forecast.reaches(self, team: Team, round: Round) -> Fraction {
   proved require @bracket.has(team)
   claim result.is_exactly(gets_to(@bracket, @estimates, round, team))
 
+  at = @find_last_match(team, round) else return Fraction(1)
+  proof chance_is_right(@matches[at].winner, part_before(@bracket, round, team), @estimates, team)
+  @matches[at].winner.chance(team)
+}
+
+// Finds the last match that a team could have before this round. It has none if it only has byes.
+pub fn Forecast.find_last_match(self, team: Team, round: Round) -> Size? {
+  proved require @bracket.has(team)
+  claim match part_before(@bracket, round, team) {
+    :team(_) => result is none
+    :winner_of(decider) =>
+      result is some(at) and at < @matches.size and @matches[at].is_for(decider, @estimates)
+  }
+
   proof last_on_way_decides(@bracket, round, team)
   prove every at, found in @matches {
     (found.round < round and found.first <= team < found.end)
       == matches_in(@bracket)[at].is_on_way(round, team)
   }
 
-  at = @matches.find_last_where(found => found.round < round and found.first <= team < found.end)
-    else return Fraction(1)
-  prove at == last_on_way(@bracket, round, team)
-  proof chance_is_right(@matches[at].winner, part_before(@bracket, round, team), @estimates, team)
-  @matches[at].winner.chance(team)
+  last = @matches.find_last_where(found => found.round < round and found.first <= team < found.end)
+  prove (last else -1) == last_on_way(@bracket, round, team)
+  last
 }
 
 pub data Meeting { upper: Team, lower: Team, chance: Fraction }

@@ -55,6 +55,8 @@ pub fn Fraction.complement(self) -> Fraction {
 
 // Returns the least multiple of `whole` that this fraction's bottom divides.
 pub fn Fraction.common_bottom(self, whole: Nat) -> Nat {
+  claim if whole.value() > 0 { result.value() > 0 }
+
   // The remainder is taken first because `whole` may be far longer than the bottom.
   left_over = (whole.div_rem(@bottom) else panic("a bottom isn't zero")).remainder
   if left_over.is_zero() { return whole }

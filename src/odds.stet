@@ -38,6 +38,9 @@ pub fn Odds.chance(self, team: Team) -> Fraction {
   Fraction { top, bottom: @whole }
 }
 
+// Finds a team's share.
+pub fn Odds.find(self, team: Team) -> Size? { @shares.find_where(share => share.team == team) }
+
 pub spec fn weight_of(shares: [Share], team: Int) -> Int {
   shares.sum(share => if share.team == team { share.weight.value() } else { 0 })
 }
@@ -118,8 +121,11 @@ pub fn Pairings.winner(self) -> Odds {
 
   shares = advance(@upper, @lower.odds) + advance(@lower, @upper.odds)
   proof nothing_is_lost(self)
-  Odds { shares, whole: @upper.odds.whole.mul(@lower.odds.whole).mul(@whole) }
+  Odds { shares, whole: @bottom() }
 }
+
+// The chance that two teams meet, and that one of them wins, is a whole number out of this.
+pub fn Pairings.bottom(self) -> Nat { @upper.odds.whole.mul(@lower.odds.whole).mul(@whole) }
 
 // A team wins if it gets to the match, and then beats whichever rival gets there too.
 fn advance(half: Half, rivals: Odds) -> List<Share> {

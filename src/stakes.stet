@@ -1,11 +1,17 @@
 // What each pick is expected to earn. That doesn't depend on a sheet's other picks, so a sheet's
 // expected score is just their sum.
+part proofs/stakes
+
 import big { Nat }
-import ./bracket { Round, Team }
-import ./forecast { Forecast, MatchOdds }
+import ./bracket { Round, Team, can_win, has_lost, part_before, still_in }
+import ./chances { gets_to, meets_and_beats }
+import ./forecast { Forecast, are_odds_of, are_pairings_of, is_side_of }
 import ./fraction { Fraction, divide_exactly, nat }
-import ./odds { Half, Odds }
+import ./odds { Half, Odds, Pairings, weighed }
 import ./pool { Pool }
+import ./ratio { Ratio }
+import ./rounds { Rules }
+import ./scoring { award, worth }
 import ./sections { Mistake }
 
 // The stake in picking a team to win its match in some round.
@@ -19,56 +25,148 @@ pub data Stakes { by_round: List<List<Stake>>, whole: Nat }
 pub fn Stakes.of(self, round: Round, team: Team) -> read Stake { @by_round[round][team] }
 
 // A round's points and bonuses, as whole numbers of a part of a point that all rounds share.
-data Prizes { points: Nat, upset: Nat, per_seed: Nat }
+data Prizes { points: Nat, upset: Nat, per_seed: Nat, parts: ProofOnly<Nat> }
+
+// A pick that the results rule out is worth nothing. Any other has its chance and its points.
+pub spec fn Stake.is_for(self, pool: Pool, round: Round, team: Team, whole: Int) -> Bool {
+  opaque
+
+  worth(pool, round, team).amounts_to(@points.value(), whole)
+    and if can_win(pool.bracket, round, team) {
+      @chance is some(chance)
+        and chance.is_exactly(gets_to(pool.bracket, pool.estimates, round + 1, team))
+    } else {
+      @chance is none and @points.value() == 0
+    }
+}
+
+pub spec fn Stakes.are_for(self, pool: Pool) -> Bool {
+  @whole.value() > 0 and @by_round.size == pool.rounds.size and every round, row in @by_round {
+    row.size == pool.teams.count()
+      and every team, stake in row { stake.is_for(pool, round, team, @whole.value()) }
+  }
+}
 
 pub fn Stakes.new(pool: Pool) -> Stakes {
+  claim succeeds == pool.rounds.all(rules => rules.points is not none)
+  claim if succeeds { result.are_for(pool) }
+
   var parts = nat(1)
   for rules in pool.rounds {
+    invariant parts.value() > 0
+
     points = rules.points
       else fail Mistake { message: "the picks need points for {rules.name}, in [rounds]" }
-    for amount in [points, rules.upset, rules.per_seed] { parts = amount.common_bottom(parts) }
+    for amount in [points, rules.upset, rules.per_seed] {
+      invariant parts.value() > 0
+
+      parts = amount.common_bottom(parts)
+    }
   }
 
-  prizes = pool.rounds.map(rules => Prizes {
-    points: (rules.points else panic("that was checked above")).top_over(parts),
-    upset: rules.upset.top_over(parts),
-    per_seed: rules.per_seed.top_over(parts),
+  prizes = pool.rounds.map(rules => Prizes(rules, parts))
+  prove every round, prize in prizes { prize.parts == parts and prize.are_for(pool, round) }
+  outlook = Forecast(pool.bracket, pool.estimates)
+
+  // The title's bottom is the product of those of all the matches that aren't over.
+  scales =
+    outlook.matches.map(found => divide_exactly(outlook.title.whole, found.pairings.bottom()))
+
+  prove is_scaled_outlook(pool, outlook, scales)
+  by_round = List.filled_by(pool.rounds.size, round => {
+    List.filled_by(
+      pool.teams.count(),
+      team => stake_for(pool, outlook, scales, prizes[round], round, team),
+    )
   })
 
-  outlook = Forecast(pool.bracket, pool.estimates)
-  var by_round = List.filled(pool.rounds.size, List.filled(pool.teams.count(), Stake {}))
-  for found in outlook.matches {
-    // The title's bottom is the product of those of all the matches that aren't over.
-    scale = divide_exactly(outlook.title.whole, found.winner.whole)
-    for (team, points) in expected_points(found, pool, prizes[found.round]) {
-      by_round[found.round][team].points = points.mul(scale)
-    }
-
-    for share in found.winner.shares {
-      by_round[found.round][share.team].chance = Fraction {
-        top: share.weight,
-        bottom: found.winner.whole,
-      }
+  prove every round, row in by_round {
+    row.size == pool.teams.count() and every team, stake in row {
+      stake.is_for(pool, round, team, whole_of(outlook, prizes[round]))
     }
   }
 
   Stakes { by_round, whole: outlook.title.whole.mul(parts) }
 }
 
-fn expected_points(found: MatchOdds, pool: Pool, prizes: Prizes) -> List<(Team, Nat)> {
-  expected_in_half(found.pairings.upper, found.pairings.lower.odds, pool, prizes)
-    + expected_in_half(found.pairings.lower, found.pairings.upper.odds, pool, prizes)
+fn stake_for(
+  pool: Pool,
+  outlook: Forecast,
+  scales: [Nat],
+  prizes: Prizes,
+  round: Round,
+  team: Team,
+) -> Stake {
+  proved require is_scaled_outlook(pool, outlook, scales)
+  proved require team < pool.teams.count() and prizes.are_for(pool, round)
+  claim result.is_for(pool, round, team, whole_of(outlook, prizes))
+
+  proof unfold is_scaled_outlook(pool, outlook, scales)
+  spec part = part_before(pool.bracket, round + 1, team)
+  proof unfold worth(pool, round, team)
+  prove Ratio.whole(0).amounts_to(0, whole_of(outlook, prizes))
+  at = outlook.find_last_match(team, round + 1) else return Stake {}
+  found = outlook.matches[at]
+  if found.round != round { return Stake {} }
+  prove part.has(team) and are_odds_of(found.winner, part, pool.estimates)
+  prove has_lost(part, team)
+    or (still_in(part).find(team) is some(i) and found.winner.shares[i].team == team)
+  place = found.winner.find(team) else return Stake {}
+  prove can_win(pool.bracket, round, team)
+
+  points = expected_points(found.pairings, pool, prizes, proof_only(round), team)
+  proof scaled(
+    worth(pool, round, team),
+    points.value(),
+    bottom_of(found.pairings),
+    prizes.parts.value(),
+    scales[at].value(),
+  )
+  Stake {
+    points: points.mul(scales[at]),
+    chance: Fraction { top: found.winner.shares[place].weight, bottom: found.winner.whole },
+  }
 }
 
-fn expected_in_half(half: Half, rivals: Odds, pool: Pool, prizes: Prizes) -> List<(Team, Nat)> {
-  List.filled_by(half.odds.shares.size, i => {
-    share = half.odds.shares[i]
-    earnings = List.filled_by(rivals.shares.size, j => {
-      half.wins[i][j].mul(prizes.award(seed_gap(pool, share.team, rivals.shares[j].team)))
-    })
+// The result is out of the pairings' bottom times the parts in a point.
+fn expected_points(
+  pairings: Pairings,
+  pool: Pool,
+  prizes: Prizes,
+  round: ProofOnly<Round>,
+  team: Team,
+) -> Nat {
+  proved require prizes.are_for(pool, round) and can_win(pool.bracket, round, team)
+  proved require part_before(pool.bracket, round + 1, team) is :winner_of(decider)
+    and are_pairings_of(pairings, decider, pool.estimates)
+  claim worth(pool, round, team)
+    .amounts_to(result.value(), bottom_of(pairings) * prizes.parts.value())
 
-    (share.team, share.weight.mul(rivals.weigh(earnings)))
+  is_upper = pairings.upper.odds.find(team) is not none
+  half = if is_upper { pairings.upper } else { pairings.lower }
+  rivals = if is_upper { pairings.lower.odds } else { pairings.upper.odds }
+  i = half.odds.find(team) else panic("a team that can win a match can get there")
+  earnings = List.filled_by(rivals.shares.size, j => {
+    half.wins[i][j].mul(prizes.award(seed_gap(pool, team, rivals.shares[j].team)))
   })
+
+  prove bottom_of(pairings)
+    == half.odds.whole.value() * rivals.whole.value() * pairings.whole.value()
+  proof points_are_right(pool, prizes, round, half, rivals, pairings.whole.value(), i, earnings)
+  half.odds.shares[i].weight.mul(rivals.weigh(earnings))
+}
+
+fn Prizes.new(rules: Rules, parts: Nat) -> Prizes {
+  claim result.parts == parts
+  claim if parts.value() > 0 { result.are_from(rules) }
+
+  points = rules.points else panic("every round has points by now")
+  Prizes {
+    points: points.top_over(parts),
+    upset: rules.upset.top_over(parts),
+    per_seed: rules.per_seed.top_over(parts),
+    parts: proof_only(parts),
+  }
 }
 
 // How many places the winner was seeded below the loser. A pool without seeds has no upsets.

@@ -1,0 +1,31 @@
+// What a pick is expected to earn, in terms of the pool's rules and chances.stet alone. Only claims
+// use this. It shares no arithmetic with the code that it judges, so keep the two apart.
+import ./bracket { Round, Team, can_win, part_before, still_in }
+import ./chances { meets_and_beats }
+import ./pool { Pool }
+import ./ratio { Ratio }
+
+// For each rival, this is the chance of meeting and beating it, times what that would earn.
+pub spec fn worth(pool: Pool, round: Round, team: Team) -> Ratio {
+  opaque
+
+  if not can_win(pool.bracket, round, team) { return Ratio.whole(0) }
+  :winner_of(decider) = part_before(pool.bracket, round + 1, team) else never
+  ratio.sum(still_in(decider.half_against(team)).map(rival => {
+    meets_and_beats(decider, pool.estimates, team, rival).times(award(pool, round, team, rival))
+  }))
+}
+
+// What a right pick earns. It's an upset if the loser has the better seed, which is the lower.
+pub spec fn award(pool: Pool, round: Round, winner: Team, loser: Team) -> Ratio {
+  opaque
+
+  rules = pool.rounds.get(round) else return Ratio.whole(0)
+  points = rules.points?.value() else Ratio.whole(0)
+  winner_seed = pool.teams.entrants.get(winner)?.seed else return points
+  loser_seed = pool.teams.entrants.get(loser)?.seed else return points
+  if winner_seed <= loser_seed { return points }
+  points
+    .plus(rules.upset.value())
+    .plus(rules.per_seed.value().times(Ratio.whole(winner_seed - loser_seed)))
+}
