@@ -2,7 +2,7 @@
 part proofs/sheet
 
 import big { Nat }
-import ./bracket { Bracket, Match, Round, Team, height }
+import ./bracket { Bracket, Match, Round, Team, can_win, has_lost, height }
 import ./fraction { nat }
 import ./stakes { Stakes }
 
@@ -39,6 +39,23 @@ pub spec fn points_for(stakes: Stakes, round: Round, team: Int) -> Int {
   stake.points.value()
 }
 
+pub spec fn has_chance(stakes: Stakes, round: Int, team: Int) -> Bool {
+  row = stakes.by_round.get(round) else return false
+  row.get(team) is some(stake) and stake.chance is not none
+}
+
+// The stakes have a chance for just the picks that the results allow, and no points for the rest.
+pub spec fn follow_results(bracket: Bracket, stakes: Stakes) -> Bool {
+  opaque
+
+  every round in 0..height(bracket) {
+    every team in bracket.first()..bracket.end() {
+      has_chance(stakes, round, team) == can_win(bracket, round, team)
+        and (can_win(bracket, round, team) or points_for(stakes, round, team) == 0)
+    }
+  }
+}
+
 pub fn best(bracket: Bracket, stakes: Stakes) -> Sheet {
   claim fills(bracket, result.picks, result.champion)
   claim result.score.value() == score_of(result.picks, stakes)
@@ -57,10 +74,15 @@ pub fn best(bracket: Bracket, stakes: Stakes) -> Sheet {
     }
   }
 
+  // No pick goes against a result.
+  claim if follow_results(bracket, stakes) {
+    every pick in result.picks { can_win(bracket, pick.round, pick.winner) }
+  }
+
   sheets = best_for_each_champion(bracket, stakes)
-  chosen = sheets[find_best(sheets, stakes)]
-  proof highest_is_most(bracket, stakes, sheets, chosen)
+  chosen = sheets[choose(proof_only(bracket), sheets, stakes)]
   proof losers_stay_out(bracket, chosen.picks, chosen.champion)
+  proof unfold follow_results(bracket, stakes)
   prove every rival: Sheet {
     if fills(bracket, rival.picks, rival.champion) {
       score_of(rival.picks, stakes) <= chosen.score.value()
@@ -75,21 +97,16 @@ pub fn best(bracket: Bracket, stakes: Stakes) -> Sheet {
 // For each team, returns the best sheet on which it comes through this part of the bracket. That's
 // its best way through its own half, and the best sheet of any kind for the other half.
 fn best_for_each_champion(bracket: Bracket, stakes: Stakes) -> List<Sheet> {
-  claim result.size == bracket.end() - bracket.first()
-  claim every at, sheet in result {
-    sheet.champion == bracket.first() + at
-      and is_sound(bracket, stakes, sheet)
-      and sheet.score.value() == most_with(bracket, stakes, sheet.champion)
-  }
+  claim are_best(bracket, stakes, result)
 
   :winner_of(decider) =
     bracket else return [Sheet { champion: bracket.first(), picks: [], score: nat(0) }]
   uppers = best_for_each_champion(decider.upper, stakes)
   lowers = best_for_each_champion(decider.lower, stakes)
-  best_upper = uppers[find_best(uppers, stakes)]
-  best_lower = lowers[find_best(lowers, stakes)]
-  proof highest_is_most(decider.upper, stakes, uppers, best_upper)
-  proof highest_is_most(decider.lower, stakes, lowers, best_lower)
+  best_upper = uppers[choose(proof_only(decider.upper), uppers, stakes)]
+  best_lower = lowers[choose(proof_only(decider.lower), lowers, stakes)]
+
+  proof halves_follow_results(decider, stakes)
 
   List.filled_by(uppers.size + lowers.size, at => {
     if at < uppers.size {
@@ -103,7 +120,18 @@ fn best_for_each_champion(bracket: Bracket, stakes: Stakes) -> List<Sheet> {
 // Adds a pick for a match to the sheets for its two halves.
 fn join(decider: Match, upper: Sheet, lower: Sheet, stakes: Stakes, upper_wins: Bool) -> Sheet {
   proved require is_sound(decider.upper, stakes, upper) and is_sound(decider.lower, stakes, lower)
+  proved require keeps_to_results(decider.upper, stakes, upper)
+  proved require keeps_to_results(decider.lower, stakes, lower)
+  proved require if follow_results(:winner_of(decider), stakes) {
+    not if upper_wins {
+      has_lost(decider.lower, lower.champion)
+    } else {
+      has_lost(decider.upper, upper.champion)
+    }
+  }
+
   claim is_sound(:winner_of(decider), stakes, result)
+  claim keeps_to_results(:winner_of(decider), stakes, result)
   claim result.champion == if upper_wins { upper.champion } else { lower.champion }
   claim result.score.value()
     == upper.score.value()
@@ -116,9 +144,22 @@ fn join(decider: Match, upper: Sheet, lower: Sheet, stakes: Stakes, upper_wins: 
     (lower.champion, upper.champion)
   }
 
+  proof halves_follow_results(decider, stakes)
   picks = upper.picks + lower.picks + [Pick { round: decider.round, winner, loser }]
   score = upper.score.add(lower.score).add(stakes.of(decider.round, winner).points)
   Sheet { champion: winner, picks, score }
+}
+
+// Finds the best of all the sheets for a part of the bracket.
+fn choose(part: ProofOnly<Bracket>, sheets: [Sheet], stakes: Stakes) -> Size {
+  proved require are_best(part, stakes, sheets)
+  claim result < sheets.size and sheets[result].score.value() == most(part, stakes, part.end())
+  claim if follow_results(part, stakes) { not has_lost(part, sheets[result].champion) }
+
+  at = find_best(sheets, stakes)
+  proof highest_is_most(part, stakes, sheets, sheets[at])
+  proof best_is_still_in(part, stakes, sheets, at)
+  at
 }
 
 // Of sheets that score the same, this finds the first whose champion is the likeliest.
@@ -126,9 +167,13 @@ fn find_best(sheets: [Sheet], stakes: Stakes) -> Size {
   require sheets.size > 0
   claim result < sheets.size
   claim every sheet in sheets { sheet.score.value() <= sheets[result].score.value() }
+  claim wins_ties(sheets[result], sheets, stakes) or not end_together(sheets)
 
   var found: Size = 0
   for at, sheet in sheets {
+    invariant every seen in sheets[..at] { seen.score.value() <= sheets[found].score.value() }
+    invariant wins_ties(sheets[found], sheets[..at], stakes) or not end_together(sheets)
+
     order = sheet.score.compare(sheets[found].score)
     if order > 0 or (order == 0 and is_likelier(sheet, sheets[found], stakes)) { found = at }
   }

@@ -1,9 +1,29 @@
-// Why the recommended sheet is the best one, and never brings back a team that it picked to lose.
+// Why the recommended sheet is the best one, agrees with the results, and never brings back a team
+// that it picked to lose.
 part of sheet
 
 spec fn is_sound(bracket: Bracket, stakes: Stakes, sheet: Sheet) -> Bool {
   fills(bracket, sheet.picks, sheet.champion)
     and sheet.score.value() == score_of(sheet.picks, stakes)
+}
+
+// If the sheet's champion is still in, all of its picks are possible.
+spec fn keeps_to_results(bracket: Bracket, stakes: Stakes, sheet: Sheet) -> Bool {
+  if follow_results(bracket, stakes) and not has_lost(bracket, sheet.champion) {
+    every pick in sheet.picks { has_chance(stakes, pick.round, pick.winner) }
+  } else {
+    true
+  }
+}
+
+// These are the best sheets for each champion, from the top down.
+spec fn are_best(bracket: Bracket, stakes: Stakes, sheets: [Sheet]) -> Bool {
+  sheets.size == bracket.end() - bracket.first() and every at, sheet in sheets {
+    sheet.champion == bracket.first() + at
+      and is_sound(bracket, stakes, sheet)
+      and sheet.score.value() == most_with(bracket, stakes, sheet.champion)
+      and keeps_to_results(bracket, stakes, sheet)
+  }
 }
 
 // The most that a sheet with this champion can score.
@@ -91,5 +111,94 @@ proof fn losers_stay_out(bracket: Bracket, picks: [Pick], champion: Team) {
     last = picks[picks.size - 1]
     losers_stay_out(decider.upper, picks[..split], min(last.winner, last.loser))
     losers_stay_out(decider.lower, picks[split..picks.size - 1], max(last.winner, last.loser))
+  }
+}
+
+proof fn halves_follow_results(decider: Match, stakes: Stakes) {
+  spec bracket = Bracket.winner_of(decider)
+  claim if follow_results(bracket, stakes) {
+    follow_results(decider.upper, stakes) and follow_results(decider.lower, stakes)
+  }
+
+  claim if follow_results(bracket, stakes) {
+    every team in bracket.first()..bracket.end() {
+      has_chance(stakes, decider.round, team) == not has_lost(bracket, team)
+        and (not has_lost(bracket, team) or points_for(stakes, decider.round, team) == 0)
+    }
+  }
+
+  unfold follow_results(bracket, stakes)
+  unfold follow_results(decider.upper, stakes)
+  unfold follow_results(decider.lower, stakes)
+}
+
+// A team that's still in, and that can score as much as this one can.
+spec fn stand_in(bracket: Bracket, team: Team) -> Team {
+  claim if bracket.has(team) { bracket.has(result) and not has_lost(bracket, result) }
+  claim if bracket.has(team) and not has_lost(bracket, team) { result == team }
+
+  :winner_of(decider) = bracket else return team
+  if decider.winner is some(winner) { return winner }
+  if team < decider.upper.end() {
+    stand_in(decider.upper, team)
+  } else {
+    stand_in(decider.lower, team)
+  }
+}
+
+proof fn stand_in_is_as_good(bracket: Bracket, stakes: Stakes, team: Team) {
+  require follow_results(bracket, stakes), bracket.has(team)
+  decreases (height(bracket), 0)
+  claim most_with(bracket, stakes, team) <= most_with(bracket, stakes, stand_in(bracket, team))
+
+  if bracket is :winner_of(decider) and has_lost(bracket, team) {
+    halves_follow_results(decider, stakes)
+    half = decider.half_of(team)
+    if decider.winner is some(winner) {
+      most_is_highest(half, stakes, half.end(), team)
+      winner_has_most(decider.half_of(winner), stakes, winner, decider.half_of(winner).end())
+    } else {
+      stand_in_is_as_good(half, stakes, team)
+    }
+  }
+}
+
+proof fn winner_has_most(bracket: Bracket, stakes: Stakes, winner: Team, end: Int) {
+  require follow_results(bracket, stakes), bracket.winner() == winner, end <= bracket.end()
+  decreases (height(bracket), max(end, 0) + 1)
+  claim most(bracket, stakes, end) <= most_with(bracket, stakes, winner)
+
+  if end > bracket.first() {
+    winner_has_most(bracket, stakes, winner, end - 1)
+    stand_in_is_as_good(bracket, stakes, end - 1)
+  }
+}
+
+spec fn last_round(sheet: Sheet) -> Int { sheet.picks.last()?.round else -1 }
+
+spec fn end_together(sheets: [Sheet]) -> Bool {
+  every sheet in sheets { last_round(sheet) == last_round(sheets[0]) }
+}
+
+// If some sheet that scores as much has a champion with a chance, so has the chosen one.
+spec fn wins_ties(chosen: Sheet, sheets: [Sheet], stakes: Stakes) -> Bool {
+  has_chance(stakes, last_round(chosen), chosen.champion) or every sheet in sheets {
+    sheet.score.value() < chosen.score.value()
+      or not has_chance(stakes, last_round(chosen), sheet.champion)
+  }
+}
+
+proof fn best_is_still_in(bracket: Bracket, stakes: Stakes, sheets: [Sheet], at: Int) {
+  require are_best(bracket, stakes, sheets), 0 <= at < sheets.size
+  require wins_ties(sheets[at], sheets, stakes) or not end_together(sheets)
+  claim if follow_results(bracket, stakes) { not has_lost(bracket, sheets[at].champion) }
+
+  if follow_results(bracket, stakes) and bracket is :winner_of(decider) {
+    prove every sheet in sheets { last_round(sheet) == decider.round }
+    halves_follow_results(decider, stakes)
+    stand_in_is_as_good(bracket, stakes, sheets[at].champion)
+    other = sheets[stand_in(bracket, sheets[at].champion) - bracket.first()]
+    prove other.score.value() >= sheets[at].score.value()
+      and has_chance(stakes, decider.round, other.champion)
   }
 }
