@@ -13,6 +13,10 @@ pub spec fn Ratio.amounts_to(self, top: Int, bottom: Int) -> Bool {
   bottom > 0 and @top * bottom == top * @bottom
 }
 
+pub spec fn Ratio.is_at_most(self, other: Ratio) -> Bool {
+  @top * other.bottom <= other.top * @bottom
+}
+
 pub spec fn Ratio.plus(self, other: Ratio) -> Ratio {
   opaque
 
@@ -77,4 +81,13 @@ pub proof fn add_up(terms: [Ratio], tops: [Int], bottom: Int) {
     add(sum(terms[..n]), terms[n], tops[..n].sum(), tops[n], bottom)
     prove tops.sum() == tops[..n].sum() + tops[n]
   }
+}
+
+pub proof fn compare(a: Ratio, b: Ratio, a_top: Int, b_top: Int, bottom: Int) {
+  require a.amounts_to(a_top, bottom), b.amounts_to(b_top, bottom), a_top <= b_top
+  claim a.is_at_most(b)
+
+  prove a.top * bottom == a_top * a.bottom and b.top * bottom == b_top * b.bottom
+  prove a_top * (a.bottom * b.bottom) <= b_top * (a.bottom * b.bottom)
+  prove (a.top * b.bottom) * bottom <= (b.top * a.bottom) * bottom
 }

@@ -1,13 +1,12 @@
 // The tables that the commands print.
 import unicode
+import ./advice { Advice }
 import ./bracket { Team, has_lost }
 import ./chances { advances, gets_to }
 import ./forecast { Forecast }
 import ./fraction { Fraction }
 import ./odds { weight_of }
 import ./pool { Pool }
-import ./sheet
-import ./stakes { Stakes }
 
 pub type Style = rounded | exact
 
@@ -134,22 +133,21 @@ pub fn meetings(pool: Pool, style: Style) -> Text {
 
 // The best sheet, with each pick's chance of being right and the points that it's expected to earn.
 pub fn picks(pool: Pool, style: Style) -> Text {
-  at_stake = Stakes(pool)
-  best = sheet.best(pool.bracket, at_stake)
+  best = Advice(pool)
 
   var rows: List<List<Text>> = [["Round", "Pick", "Over", "Chance", "Points"]]
-  for pick in best.picks.sorted_by(pick => pick.round) {
-    stake = at_stake.of(pick.round, pick.winner)
+  for pick in best.sheet.picks.sorted_by(pick => pick.round) {
+    prospect = best.prospect(pick)
     rows.push([
       pool.rounds[pick.round].name,
       pool.teams.name(pick.winner),
       pool.teams.name(pick.loser),
-      style.chance(stake.chance else panic("the best sheet agrees with the results")),
-      style.points(Fraction { top: stake.points, bottom: copy at_stake.whole }),
+      style.chance(prospect.chance),
+      style.points(prospect.points),
     ])
   }
 
-  score = style.points(Fraction { top: best.score, bottom: at_stake.whole })
   listed = style.table(rows, text_columns: 3)
-  "{listed}\nChampion: {pool.teams.name(best.champion)}\nExpected score: {score}\n"
+  champion = pool.teams.name(best.sheet.champion)
+  "{listed}\nChampion: {champion}\nExpected score: {style.points(best.score())}\n"
 }

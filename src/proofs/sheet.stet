@@ -91,7 +91,7 @@ proof fn none_is_better(bracket: Bracket, stakes: Stakes, picks: [Pick], champio
   }
 }
 
-proof fn losers_stay_out(bracket: Bracket, picks: [Pick], champion: Team) {
+pub proof fn losers_stay_out(bracket: Bracket, picks: [Pick], champion: Team) {
   require fills(bracket, picks, champion)
   claim every pick in picks {
     bracket.has(pick.winner)

@@ -1,0 +1,86 @@
+// What the picks command recommends for a pool: the best sheet, for that pool's own stakes.
+part proofs/advice
+
+import ./bracket { can_win, height }
+import ./chances { gets_to }
+import ./fraction { Fraction }
+import ./pool { Pool }
+import ./ratio { Ratio }
+import ./scoring { worth }
+import ./sheet { Pick, Sheet, fills, follow_results, points_for, score_of }
+import ./stakes { Stakes }
+
+// A pick's chance of being right, and the points that it's expected to earn.
+pub data Prospect { chance: Fraction, points: Fraction }
+
+pub type Advice { pub readonly sheet: Sheet, stakes: Stakes, pub readonly pool: ProofOnly<Pool> }
+  claim @stakes.are_for(@pool)
+
+  // The sheet is complete, and no pick goes against a result.
+  claim fills(@pool.bracket, @sheet.picks, @sheet.champion)
+  claim every pick in @sheet.picks { can_win(@pool.bracket, pick.round, pick.winner) }
+  claim @sheet.score.value() == score_of(@sheet.picks, @stakes)
+
+pub spec fn expected_score(pool: Pool, picks: [Pick]) -> Ratio {
+  ratio.sum(picks.map(pick => worth(pool, pick.round, pick.winner)))
+}
+
+pub fn Advice.new(pool: Pool) -> Advice {
+  claim succeeds == pool.rounds.all(rules => rules.points is not none)
+  claim if succeeds { identical(result.pool, pool) }
+
+  // No other way to fill in the sheet has a higher expected score.
+  claim if succeeds {
+    every rival: Sheet {
+      if fills(pool.bracket, rival.picks, rival.champion) {
+        expected_score(pool, rival.picks).is_at_most(expected_score(pool, result.sheet.picks))
+      }
+    }
+  }
+
+  // A team that's picked to lose isn't picked to win in that round or a later one.
+  claim if succeeds {
+    every loss in result.sheet.picks {
+      every win in result.sheet.picks {
+        if win.winner == loss.loser { win.round < loss.round }
+      }
+    }
+  }
+
+  stakes = Stakes(pool)
+  proof stakes_follow_results(pool, stakes)
+  best = sheet.best(pool.bracket, stakes)
+  prove every rival: Sheet {
+    if fills(pool.bracket, rival.picks, rival.champion) {
+      expected_score(pool, rival.picks).is_at_most(expected_score(pool, best.picks))
+    }
+  } by {
+    higher_score_is_better(pool, stakes, rival, best)
+  }
+
+  Advice { sheet: best, stakes, pool: proof_only(pool) }
+}
+
+pub fn Advice.score(self) -> Fraction {
+  claim result.is_exactly(expected_score(@pool, @sheet.picks))
+
+  proof score_is_expected(@pool, @stakes, @sheet)
+  Fraction { top: @sheet.score, bottom: @stakes.whole }
+}
+
+pub fn Advice.prospect(self, pick: Pick) -> Prospect {
+  proved require @sheet.picks.has(pick)
+  claim result.chance.is_exactly(
+    gets_to(@pool.bracket, @pool.estimates, pick.round + 1, pick.winner)
+  )
+  claim result.points.is_exactly(worth(@pool, pick.round, pick.winner))
+  claim never panics
+
+  proof sheet.losers_stay_out(@pool.bracket, @sheet.picks, @sheet.champion)
+  stake = @stakes.of(pick.round, pick.winner)
+  proof unfold stake.is_for(@pool, pick.round, pick.winner, @stakes.whole.value())
+  Prospect {
+    chance: stake.chance else panic("the best sheet agrees with the results"),
+    points: Fraction { top: stake.points, bottom: @stakes.whole },
+  }
+}
