@@ -1,5 +1,7 @@
 // Reads the [chances] section, a table of each team's chance of winning one game against each
 // other.
+part proofs/estimates
+
 import ./bracket { Team }
 import ./fraction { Fraction }
 import ./ratio { Ratio }
@@ -32,8 +34,36 @@ pub fn Estimates.chance(self, winner: Team, loser: Team) -> Fraction {
 // The table while it's being read.
 type Draft { against_earlier: List<List<Fraction?>> }
 
+// What one cell of the table says.
+pub spec data Entry { team: Team, rival: Team, chance: Fraction }
+
+pub spec fn entry_at(teams: Teams, header: Row, row: Row, column: Int) -> Entry? {
+  cell = try row.cells.get(column)
+  if column == 0 or cell.is_empty() or cell == "-" { return none }
+  team = try teams.find(row.cells[0])
+  rival = try teams.find(try header.cells.get(column))
+  if team == rival {
+    none
+  } else {
+    Entry { team, rival, chance: try fraction.parse_chance(cell) }
+  }
+}
+
+// Each chance in the table is the one that's used for its row's team against its column's.
+pub spec fn Estimates.follow(self, teams: Teams, rows: [Row]) -> Bool {
+  every at in 1..rows.size {
+    every column in 0..rows[at].cells.size {
+      if entry_at(teams, rows[0], rows[at], column) is some(entry) {
+        entry.chance.is_exactly(@game(entry.team, entry.rival))
+      }
+    }
+  }
+}
+
 // The first row names the columns. Each later one gives a team's chances against those teams.
 pub fn read(rows: [Row], teams: Teams) -> Estimates {
+  claim if succeeds { result.follow(teams, rows) }
+
   header = rows.first() else fail Mistake { message: "[chances] is missing or empty" }
   columns = header.cells[1..].map(name => teams.named_in(header, name))
 
@@ -41,26 +71,44 @@ pub fn read(rows: [Row], teams: Teams) -> Estimates {
     against_earlier: List.filled_by(teams.count(), team => List<Fraction?>.filled(team, none)),
   }
 
-  for row in rows[1..] {
-    team = teams.named_in(row, row.cells[0])
-    if row.cells.size > header.cells.size {
-      fail row.mistake("this row is longer than the table's first")
+  for at in 1..rows.size {
+    invariant every done in 1..at {
+      draft.has_row(teams, header, rows[done], rows[done].cells.size)
     }
 
-    for column, cell in row.cells[1..] {
-      if cell.is_empty() or cell == "-" { continue }
-      chance = fraction.parse_chance(cell)
-        else fail row.mistake("expected a chance such as 60%, 0.6 or 3/5, not \"{cell}\"")
-      rival = columns[column]
-      if not draft.add(team, rival, chance) { fail row.mistake(conflict(teams, team, rival)) }
-    }
+    draft.add_row(teams, header, columns, rows[at])
   }
 
   draft.finish(teams)
 }
 
+fn Draft.add_row(edit self, teams: Teams, header: Row, columns: [Team], row: Row) {
+  proved require columns.size == header.cells.size - 1
+  proved require every at, team in columns { teams.find(header.cells[at + 1]) == team }
+  claim @extends(old self)
+  claim if succeeds { @has_row(teams, header, row, row.cells.size) }
+
+  team = teams.named_in(row, row.cells[0])
+  if row.cells.size > header.cells.size {
+    fail row.mistake("this row is longer than the table's first")
+  }
+
+  for column, cell in row.cells[1..] {
+    invariant @extends(old self) and @has_row(teams, header, row, column + 1)
+
+    if cell.is_empty() or cell == "-" { continue }
+    chance = fraction.parse_chance(cell)
+      else fail row.mistake("expected a chance such as 60%, 0.6 or 3/5, not \"{cell}\"")
+    rival = columns[column]
+    if not @add(team, rival, chance) { fail row.mistake(conflict(teams, team, rival)) }
+  }
+}
+
 // Returns false if the chance contradicts what's known.
 fn Draft.add(edit self, team: Team, rival: Team, chance: Fraction) -> Bool {
+  claim @extends(old self)
+  claim if result and team != rival { @has(Entry { team, rival, chance }) }
+
   if team == rival { return chance.compare(Fraction(1, 2)) == 0 }
 
   later_wins = if team > rival { chance } else { chance.complement() }
@@ -79,6 +127,12 @@ fn conflict(teams: Teams, team: Team, rival: Team) -> Text {
 }
 
 fn Draft.finish(self, teams: Teams) -> Estimates {
+  claim if succeeds {
+    result.against_earlier.size == teams.count() and every team, row in result.against_earlier {
+      row.size == team and every rival, chance in row { @known(team, rival) == chance }
+    }
+  }
+
   against_earlier = List.filled_by(teams.count(), team => List.filled_by(team, rival => {
     @against_earlier[team][rival] else fail Mistake {
       message: "[chances] has nothing for {teams.name(rival)} against {teams.name(team)}",
