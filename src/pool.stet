@@ -55,7 +55,9 @@ pub spec fn after_rows(start: Bracket, teams: Teams, rows: [Row]) -> Bracket? {
 
 pub fn parse(text: Str) -> Pool {
   claim if succeeds {
-    sections.split(text) returns file and result.teams.are_listed_in(file.rows_of(:bracket))
+    sections.split(text) returns file
+      and result.teams.are_listed_in(file.rows_of(:bracket))
+      and result.estimates.follow(result.teams, file.rows_of(:chances))
   }
 
   // The bracket is the draw, with just the file's results. Each was between teams that were
@@ -119,6 +121,14 @@ pub fn enter(text: Str, winner: Str, loser: Str, extent: Extent) -> Entered {
   claim if parse(text) returns before {
     after = after_result(before.bracket, named(before.teams, winner, loser, extent))
     if succeeds { after == result.pool.bracket } else { after is none }
+  }
+
+  // Only the bracket changes.
+  claim if succeeds {
+    parse(text) returns before
+      and identical(result.pool.teams, before.teams)
+      and result.pool.rounds == before.rounds
+      and result.pool.estimates == before.estimates
   }
 
   // All that's added is that result's line, below a heading if it needs one.
