@@ -78,7 +78,6 @@ pub fn Advice.prospect(self, pick: Pick) -> Prospect {
 
   proof sheet.losers_stay_out(@pool.bracket, @sheet.picks, @sheet.champion)
   stake = @stakes.of(pick.round, pick.winner)
-  proof unfold stake.is_for(@pool, pick.round, pick.winner, @stakes.whole.value())
   Prospect {
     chance: stake.chance else panic("the best sheet agrees with the results"),
     points: Fraction { top: stake.points, bottom: @stakes.whole },

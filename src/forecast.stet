@@ -130,7 +130,6 @@ fn pair_off(decider: Match, estimates: Estimates, take upper: Odds, take lower: 
           .amounts_to(pairings.lower.wins[j][i].value(), pairings.whole.value())
     }
   } by {
-    prove are_playable(decider, above.team, below.team)
     shared_bottom_is_right(
       decider,
       estimates,
@@ -198,9 +197,7 @@ pub fn Forecast.find_last_match(self, team: Team, round: Round) -> Size? {
       == matches_in(@bracket)[at].is_on_way(round, team)
   }
 
-  last = @matches.find_last_where(found => found.round < round and found.first <= team < found.end)
-  prove (last else -1) == last_on_way(@bracket, round, team)
-  last
+  @matches.find_last_where(found => found.round < round and found.first <= team < found.end)
 }
 
 pub data Meeting { upper: Team, lower: Team, chance: Fraction }

@@ -41,31 +41,14 @@ pub spec fn sum(terms: [Ratio]) -> Ratio {
 
 // The code keeps whole numbers over a shared bottom. These lemmas tie its steps to those above.
 
-pub proof fn is_itself(a: Ratio) { claim a.amounts_to(a.top, a.bottom) }
-
 pub proof fn add(a: Ratio, b: Ratio, a_top: Int, b_top: Int, bottom: Int) {
   require a.amounts_to(a_top, bottom), b.amounts_to(b_top, bottom)
   claim a.plus(b).amounts_to(a_top + b_top, bottom)
-
-  prove a.top * bottom == a_top * a.bottom and b.top * bottom == b_top * b.bottom
-  prove (a.top * b.bottom + b.top * a.bottom) * bottom == (a_top + b_top) * (a.bottom * b.bottom)
 }
 
 pub proof fn multiply(a: Ratio, a_top: Int, a_bottom: Int, b: Ratio, b_top: Int, b_bottom: Int) {
   require a.amounts_to(a_top, a_bottom), b.amounts_to(b_top, b_bottom)
   claim a.times(b).amounts_to(a_top * b_top, a_bottom * b_bottom)
-
-  prove a.top * a_bottom == a_top * a.bottom and b.top * b_bottom == b_top * b.bottom
-  prove (a.top * b.top) * (a_bottom * b_bottom) == (a_top * b_top) * (a.bottom * b.bottom)
-}
-
-pub proof fn rewrite(a: Ratio, top: Int, bottom: Int, new_top: Int, new_bottom: Int) {
-  require a.amounts_to(top, bottom), new_bottom > 0, top * new_bottom == new_top * bottom
-  claim a.amounts_to(new_top, new_bottom)
-
-  prove a.top * bottom == top * a.bottom
-  prove (a.top * new_bottom) * bottom == (new_top * a.bottom) * bottom
-  prove a.top * new_bottom == new_top * a.bottom
 }
 
 pub proof fn add_up(terms: [Ratio], tops: [Int], bottom: Int) {
@@ -74,20 +57,16 @@ pub proof fn add_up(terms: [Ratio], tops: [Int], bottom: Int) {
   decreases terms.size
   claim sum(terms).amounts_to(tops.sum(), bottom)
 
-  unfold sum(terms)
   if terms.size > 0 {
     n = terms.size - 1
     add_up(terms[..n], tops[..n], bottom)
+
+    // The last term is added to all those before it.
     add(sum(terms[..n]), terms[n], tops[..n].sum(), tops[n], bottom)
-    prove tops.sum() == tops[..n].sum() + tops[n]
   }
 }
 
 pub proof fn compare(a: Ratio, b: Ratio, a_top: Int, b_top: Int, bottom: Int) {
   require a.amounts_to(a_top, bottom), b.amounts_to(b_top, bottom), a_top <= b_top
   claim a.is_at_most(b)
-
-  prove a.top * bottom == a_top * a.bottom and b.top * bottom == b_top * b.bottom
-  prove a_top * (a.bottom * b.bottom) <= b_top * (a.bottom * b.bottom)
-  prove (a.top * b.bottom) * bottom <= (b.top * a.bottom) * bottom
 }

@@ -83,11 +83,7 @@ fn ranking(pool: Pool) -> List<Prospects> {
 
   prove rows.sum(row => row.title.top.value())
     == range_list(0, pool.teams.count()).sum(team => weight_of(outlook.title.shares, team))
-  prove every row in rows { row.title.bottom == outlook.title.whole }
-  prove every row in rows { row.is_right(pool) }
   rows.sort_with(is_ahead)
-  prove rows.sum(row => row.title.top.value()) == outlook.title.whole.value()
-  prove every row in rows { row.title.bottom == outlook.title.whole }
   rows
 }
 

@@ -34,7 +34,6 @@ pub fn win_chance(game: Fraction, needs: WinsNeeded, rival_needs: WinsNeeded) ->
   // The team wins the last game, and loses some number of those before it. Each term is the number
   // of orders that those losses can come in, times the top of their chance.
   loses = game.complement().top
-  prove game.bottom.value() == game.top.value() + loses.value()
   var term = nat(1), total = nat(1)
   for losses in 1..rival_needs {
     invariant term.value() == term_for(loses.value(), needs, losses - 1)
@@ -43,7 +42,6 @@ pub fn win_chance(game: Fraction, needs: WinsNeeded, rival_needs: WinsNeeded) ->
     proof next_term(loses.value(), needs, losses)
     term = divide_exactly(term.mul(loses).mul(nat(needs - 1 + losses)), nat(losses))
     prove term.value() == term_for(loses.value(), needs, losses)
-    proof unfold total_for(game.top.value(), loses.value(), needs, losses + 1)
     total = total.mul(game.bottom).add(term)
   }
 

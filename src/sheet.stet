@@ -82,7 +82,6 @@ pub fn best(bracket: Bracket, stakes: Stakes) -> Sheet {
   sheets = best_for_each_champion(bracket, stakes)
   chosen = sheets[choose(proof_only(bracket), sheets, stakes)]
   proof losers_stay_out(bracket, chosen.picks, chosen.champion)
-  proof unfold follow_results(bracket, stakes)
   prove every rival: Sheet {
     if fills(bracket, rival.picks, rival.champion) {
       score_of(rival.picks, stakes) <= chosen.score.value()
@@ -171,6 +170,7 @@ fn find_best(sheets: [Sheet], stakes: Stakes) -> Size {
 
   var found: Size = 0
   for at, sheet in sheets {
+    // The sheet that's found is the best so far, and a tie never goes to a team that's out.
     invariant every seen in sheets[..at] { seen.score.value() <= sheets[found].score.value() }
     invariant wins_ties(sheets[found], sheets[..at], stakes) or not end_together(sheets)
 

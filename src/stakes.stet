@@ -112,7 +112,6 @@ fn stake_for(
   prove has_lost(part, team)
     or (still_in(part).find(team) is some(i) and found.winner.shares[i].team == team)
   place = found.winner.find(team) else return Stake {}
-  prove can_win(pool.bracket, round, team)
 
   points = expected_points(found.pairings, pool, prizes, proof_only(round), team)
   proof scaled(

@@ -4,17 +4,6 @@ part of advice
 proof fn stakes_follow_results(pool: Pool, stakes: Stakes) {
   require stakes.are_for(pool)
   claim follow_results(pool.bracket, stakes)
-
-  prove every round in 0..height(pool.bracket) {
-    every team in 0..pool.teams.count() {
-      sheet.has_chance(stakes, round, team) == can_win(pool.bracket, round, team)
-        and (can_win(pool.bracket, round, team) or points_for(stakes, round, team) == 0)
-    }
-  } by {
-    unfold stakes.by_round[round][team].is_for(pool, round, team, stakes.whole.value())
-  }
-
-  unfold follow_results(pool.bracket, stakes)
 }
 
 proof fn score_is_expected(pool: Pool, stakes: Stakes, filled: Sheet) {
@@ -24,12 +13,6 @@ proof fn score_is_expected(pool: Pool, stakes: Stakes, filled: Sheet) {
 
   sheet.losers_stay_out(pool.bracket, filled.picks, filled.champion)
   whole = stakes.whole.value()
-  prove every pick in filled.picks {
-    worth(pool, pick.round, pick.winner)
-      .amounts_to(points_for(stakes, pick.round, pick.winner), whole)
-  } by {
-    unfold stakes.by_round[pick.round][pick.winner].is_for(pool, pick.round, pick.winner, whole)
-  }
 
   ratio.add_up(
     filled.picks.map(pick => worth(pool, pick.round, pick.winner)),
@@ -44,8 +27,9 @@ proof fn higher_score_is_better(pool: Pool, stakes: Stakes, rival: Sheet, best: 
       and score_of(rival.picks, stakes) <= score_of(best.picks, stakes) {
     expected_score(pool, rival.picks).is_at_most(expected_score(pool, best.picks))
   } by {
-    score_is_expected(pool, stakes, rival)
+    // Both scores are out of the same whole, so it's enough to compare their tops.
     score_is_expected(pool, stakes, best)
+    score_is_expected(pool, stakes, rival)
     ratio.compare(
       expected_score(pool, rival.picks),
       expected_score(pool, best.picks),

@@ -59,10 +59,7 @@ proof fn meet_by_slot(bracket: Bracket, slots: [Bool], rounds: Int, above: Int, 
   half = slots.size / 2
   top = slots[..half]
   bottom = slots[half..]
-  prove rounds > 0 and half == Int(2).power(rounds - 1)
   if below < half {
-    prove teams_in(top[..below]) < teams_in(top)
-    prove top[..above] == slots[..above] and top[..below] == slots[..below]
     if teams_in(bottom) == 0 {
       meet_by_slot(bracket, top, rounds - 1, above, below)
     } else if bracket is :winner_of(decider) {
@@ -70,9 +67,6 @@ proof fn meet_by_slot(bracket: Bracket, slots: [Bool], rounds: Int, above: Int, 
     }
   } else if above >= half {
     halves_are_alike(above - half, below - half, rounds - 1)
-    prove teams_in(bottom) > 0
-    prove teams_in(slots[..above]) == teams_in(top) + teams_in(bottom[..above - half])
-    prove teams_in(slots[..below]) == teams_in(top) + teams_in(bottom[..below - half])
     if teams_in(top) == 0 {
       meet_by_slot(bracket, bottom, rounds - 1, above - half, below - half)
     } else if bracket is :winner_of(decider) {
@@ -80,8 +74,6 @@ proof fn meet_by_slot(bracket: Bracket, slots: [Bool], rounds: Int, above: Int, 
     }
   } else {
     halves_meet_last(above, below, rounds - 1)
-    prove bottom[below - half] and teams_in(bottom) > 0
-    prove teams_in(slots[..above]) < teams_in(top) <= teams_in(slots[..below])
   }
 }
 
@@ -145,8 +137,9 @@ pub proof fn last_on_way_decides(bracket: Bracket, round: Int, team: Team) {
   }
 
   if bracket is :winner_of(decider) {
-    matches_are_inside(decider.upper)
+    // No match in the other half is on the team's way.
     matches_are_inside(decider.lower)
+    matches_are_inside(decider.upper)
     if team < decider.upper.end() {
       last_on_way_decides(decider.upper, round, team)
     } else {

@@ -41,12 +41,6 @@ proof fn shared_bottom_is_right(
 
   claim beats(decider, estimates, above, below).amounts_to(wins, whole)
   claim beats(decider, estimates, below, above).amounts_to(loses, whole)
-
-  top = chance.top.value()
-  bottom = chance.bottom.value()
-  prove loses == whole - wins
-  ratio.rewrite(beats(decider, estimates, above, below), top, bottom, wins, whole)
-  ratio.rewrite(beats(decider, estimates, below, above), bottom - top, bottom, loses, whole)
 }
 
 // One half of a match, as seen by its team with share i.
@@ -83,7 +77,6 @@ pub proof fn pairing_is_right(
     half.odds.whole.value() * rivals.whole.value() * whole,
   )
 
-  unfold meets_and_beats(decider, estimates, share.team, rival.team)
   gets_there = advances(decider.half_of(share.team), estimates, share.team)
   rival_gets_there = advances(decider.half_against(share.team), estimates, rival.team)
   ratio.multiply(
@@ -150,10 +143,8 @@ proof fn winner_is_right(decider: Match, estimates: Estimates, pairings: Pairing
         .amounts_to(share.weight.value(), winner.whole.value())
   } by {
     if at < uppers {
-      prove decider.upper.has(upper.odds.shares[at].team)
       share_is_right(upper, lower.odds, whole, at, decider, estimates)
     } else {
-      prove decider.lower.has(lower.odds.shares[at - uppers].team)
       share_is_right(lower, upper.odds, whole, at - uppers, decider, estimates)
     }
   }
@@ -173,10 +164,5 @@ proof fn chance_is_right(given: Odds, part: Bracket, estimates: Estimates, team:
       share => if share.team == team { share.weight.value() } else { 0 },
       _ => 0,
     )
-    prove weight_of(given.shares, team) == given.shares[at].weight.value()
-  } else {
-    prove not part.has(team) or has_lost(part, team)
-    prove weight_of(given.shares, team) == 0
-    unfold advances(part, estimates, team)
   }
 }

@@ -145,5 +145,4 @@ pub proof fn weighing_adds_up(
     j => shares[j].weight.value() * amounts[j].value(),
     j => factor * shares[j].weight.value() * amounts[j].value(),
   )
-  prove tops.sum() == factor * weighed(shares, amounts, shares.size)
 }

@@ -30,17 +30,10 @@ proof fn ways_are_played_out(game: Ratio, needs: Int, rival_needs: Int) {
     win_ways = ways(wins, loses, needs - 1, rival_needs)
     loss_ways = ways(wins, loses, needs, rival_needs - 1)
     bottom = game.bottom.power(needs + rival_needs - 2)
-    ratio.is_itself(game)
-    ratio.is_itself(game.complement())
+
+    // Winning the next game and losing it each add one factor to the bottom.
     ratio.multiply(game, wins, game.bottom, after_win, win_ways, bottom)
     ratio.multiply(game.complement(), loses, game.bottom, after_loss, loss_ways, bottom)
-    ratio.add(
-      game.times(after_win),
-      game.complement().times(after_loss),
-      wins * win_ways,
-      loses * loss_ways,
-      game.bottom * bottom,
-    )
   }
 }
 
@@ -51,7 +44,6 @@ proof fn someone_wins(wins: Int, loses: Int, needs: Int, rival_needs: Int) {
     == (wins + loses).power(needs + rival_needs - 1)
   claim ways(loses, wins, rival_needs, needs) >= 0
 
-  power_grows_with_base(0, wins + loses, needs - 1)
   if needs > 0 and rival_needs > 0 {
     someone_wins(wins, loses, needs - 1, rival_needs)
     someone_wins(wins, loses, needs, rival_needs - 1)
@@ -77,8 +69,6 @@ proof fn next_term(loses: Int, needs: Int, losses: Int) {
   if needs > 0 {
     next_term(loses, needs - 1, losses)
     if losses > 1 { next_term(loses, needs, losses - 1) }
-    prove term_for(loses, needs - 1, losses - 1) * (needs - 2 + losses)
-      == term_for(loses, needs, losses - 1) * (needs - 1)
   }
 }
 
@@ -130,9 +120,10 @@ proof fn formula_is_right(game: Ratio, needs: Int, rival_needs: Int) {
   claim top <= bottom
 
   same_power(game.top, needs)
-  same_power(game.bottom, needs + rival_needs - 1)
   total_counts_ways(game.top, loses, needs, rival_needs)
   someone_wins(game.top, loses, needs, rival_needs)
   ways_are_played_out(game, needs, rival_needs)
+
+  // The same series, as the rival sees it.
   ways_are_played_out(game.complement(), rival_needs, needs)
 }

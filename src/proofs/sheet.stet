@@ -126,10 +126,6 @@ proof fn halves_follow_results(decider: Match, stakes: Stakes) {
         and (not has_lost(bracket, team) or points_for(stakes, decider.round, team) == 0)
     }
   }
-
-  unfold follow_results(bracket, stakes)
-  unfold follow_results(decider.upper, stakes)
-  unfold follow_results(decider.lower, stakes)
 }
 
 // A team that's still in, and that can score as much as this one can.
@@ -195,7 +191,6 @@ proof fn best_is_still_in(bracket: Bracket, stakes: Stakes, sheets: [Sheet], at:
 
   if follow_results(bracket, stakes) and bracket is :winner_of(decider) {
     prove every sheet in sheets { last_round(sheet) == decider.round }
-    halves_follow_results(decider, stakes)
     stand_in_is_as_good(bracket, stakes, sheets[at].champion)
     other = sheets[stand_in(bracket, sheets[at].champion) - bracket.first()]
     prove other.score.value() >= sheets[at].score.value()

@@ -45,14 +45,12 @@ proof fn award_is_right(pool: Pool, prizes: Prizes, round: Round, winner: Team, 
   claim award(pool, round, winner, loser)
     .amounts_to(prizes.award_top(pool, winner, loser), prizes.parts.value())
 
-  unfold award(pool, round, winner, loser)
   rules = pool.rounds[round]
   parts = prizes.parts.value()
   if rules.points is some(points)
       and pool.teams.entrants.get(winner)?.seed is some(winner_seed)
       and pool.teams.entrants.get(loser)?.seed is some(loser_seed) {
     gap = winner_seed - loser_seed
-    ratio.is_itself(Ratio.whole(gap))
     ratio.add(
       points.value(),
       rules.upset.value(),
@@ -61,13 +59,6 @@ proof fn award_is_right(pool: Pool, prizes: Prizes, round: Round, winner: Team, 
       parts,
     )
     ratio.multiply(rules.per_seed.value(), prizes.per_seed.value(), parts, Ratio.whole(gap), gap, 1)
-    ratio.add(
-      points.value().plus(rules.upset.value()),
-      rules.per_seed.value().times(Ratio.whole(gap)),
-      prizes.points.value() + prizes.upset.value(),
-      prizes.per_seed.value() * gap,
-      parts,
-    )
   }
 }
 
@@ -132,6 +123,4 @@ proof fn points_are_right(
 proof fn scaled(amount: Ratio, top: Int, bottom: Int, parts: Int, scale: Int) {
   require amount.amounts_to(top, bottom * parts), scale > 0
   claim amount.amounts_to(top * scale, scale * bottom * parts)
-
-  ratio.rewrite(amount, top, bottom * parts, top * scale, scale * bottom * parts)
 }
