@@ -16,6 +16,7 @@
 5. The recommended sheet never advances a team that it picked to lose earlier.
 6. No other sheet has a higher expected score.
 7. Entering a result never loses anything that was in my file.
+8. The recommended sheet never goes against a result that has been entered.
 
 ## Other rules
 - Games are independent, and a pair's chance is the same in every game. Results don't change it.

@@ -59,19 +59,46 @@ Exact numbers get long. With chances such as 62.5%, 64 teams take a few hundredt
 1,024 teams in best-of-seven series take from 4 to 30 seconds, depending on the command.
 
 ## What's proved, and what's tested
-These are proved for every bracket, in any run that finishes:
-- The title chances add up to exactly one, and a team that's been knocked out has none.
-- A result is accepted just when both teams have reached the same match and it isn't over. It can
-  knock out only its loser.
-- The sheet has one pick for each match, between the teams that it sent there, and never advances a
-  team that it picked to lose.
-- No other sheet's picks add up to more expected points. What each pick is worth is only tested.
-- The text that `result` makes to be saved begins with all that was in the file.
+The proofs hold for every pool, in any run that finishes. They start from the file's rows, once
+those are split into cells, and stop at the exact numbers, before those are printed. They take
+Stet's own libraries, such as its big numbers, as given.
 
-These are only tested, mostly against a model that lists every way that a small tournament can go:
-- The chances themselves, the count of games in a series, and each pick's expected points.
-- The sheet agrees with the results so far.
-- Reading the file, drawing the bracket from it, and printing the tables.
+**The bracket**
+- It has just the teams in `[bracket]`. Any two of them can meet only in the round that their slots
+  lead to, and no result moves a team. A name leads to the one team that has it.
+
+**The odds**
+- Each chance in `[chances]` is used for its row's team against its column's.
+- `odds` has one row for each team. The rows' title chances add up to exactly one, and a team that's
+  been knocked out has none.
+- Each chance in a row is what you get by playing out every game of every series, from the score so
+  far and against each rival that's still in. [src/chances.stet](src/chances.stet) defines that.
+
+**Results**
+- `result` accepts a result just when the file can be read, both teams have reached the same match,
+  and that match isn't over. A file is accepted only if each line of `[results]` passes the same
+  test in its turn.
+- A result counts once, for its winner and in its own match. It can knock out only its loser.
+- The text that `result` saves is all that was in the file, and then the line for that winner and
+  loser, with a line break or a heading before it if it needs one. No other command changes a file.
+
+**The picks**
+- The sheet has one pick for each match, between the teams that it sent there. It never advances a
+  team that it picked to lose, and never goes against a result.
+- Each pick's chance and expected points are right, with any upset bonus, and the expected score is
+  their sum. [src/scoring.stet](src/scoring.stet) defines what a pick is worth.
+- No other sheet has a higher expected score.
+
+**Only tested.** One model lists every way that a tournament of eight slots can go. Another, in
+Python, checks every printed cell for random pools of up to 32 slots and series of up to nine games.
+- Splitting the file into cells, and reading its numbers, its seeds and `[rounds]`.
+- A sound file is accepted, and one that leaves out a pair's chance is refused.
+- The line that `result` adds reads back as the same result.
+- The list that `meetings` prints, which multiplies two proved chances for each pair.
+- Printing: the names beside the numbers, the order of rows, rounding, lowest terms, the word `out`,
+  and the sentence with a series' score.
+- Which sheet is picked when several score the same.
 - A crash or a second `result` at the same time doesn't damage the file or lose a saved result.
 
-That no series has a chance above one is checked on every run.
+**Checked on every run.** A division that puts fractions over one bottom leaves nothing over, and no
+chance is above one. If either were false, the command would stop rather than print a wrong number.
