@@ -181,3 +181,13 @@ test "a reader that goes away ends the tool with 141" with scenarios {
     expect process.wait_for_exit(1m) == 141
   })
 }
+
+test "a result is reported as saved even if the reader has gone" with scenarios {
+  with_tool(() => {
+    process = start_command("result trio Foxes Hares")
+    process.close_output()
+    expect process.wait_for_exit(1m) == 3
+    expect process.stderr().starts_with("knockout: the result was saved, but")
+    expect read_file("trio") == "{trio}\n[results]\nFoxes, beat, Hares\n"
+  })
+}

@@ -41,6 +41,20 @@ if [ -w /dev/full ]; then
   expect_text pool.txt 'Owls, beat, Otters'
 fi
 
+# Nor must one that's stopped while it works out the odds, which here would take minutes.
+sed 's/best of 5/best of 999999/' "$(dirname "$0")/../example.txt" > slow.txt
+: > out
+"$PROGRAM" result slow.txt Otters Hares > out &
+running=$!
+for _ in $(seq 200); do
+  if [ -s out ]; then break; fi
+  sleep 0.1
+done
+kill "$running"
+wait "$running" || true
+expect_text slow.txt 'Otters, beat, Hares'
+expect_text out 'Quarterfinal: Otters knocked out Hares.'
+
 expect_exit 2 "$PROGRAM" odds missing
 expect_text err 'no such file or folder'
 
