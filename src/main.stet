@@ -3,6 +3,7 @@ import cli
 import io
 import system
 import ./bracket { Extent }
+import ./forecast { Forecast }
 import ./pool
 import ./report
 import ./sections { Mistake }
@@ -39,6 +40,15 @@ fn run(options: Options) {
       and winner == given_winner
       and loser == given_loser
       and (extent == :series) == entry.series
+  }
+
+  // A game that's entered again counts twice. So a saved result is always reported, and before any
+  // odds are worked out, which can take long enough for the user to give up.
+  claim after save_result returned _ { io.write_stdout called }
+  claim before Forecast.new(_, _) {
+    after save_result returned entered {
+      any io.write_stdout(said) returned _ { said.starts_with(entered.summary) }
+    }
   }
 
   style: report.Style = if options.exact { :exact } else { :rounded }
