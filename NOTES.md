@@ -29,5 +29,6 @@
   starting from the final.
 - Each printed number is rounded by itself, so a rounded column may not add up to its exact total.
   Only what's impossible is shown as 0%, and only what's certain as 100%.
-- Entering the same game twice in a series counts as two games, so `result` prints the score.
+- Entering the same game twice in a series counts as two games, so `result` prints the score
+  as soon as it has saved, before it works out the odds. Stopping it after that doesn't undo the game.
 - A mistake anywhere in the file, even in an old result, stops every command until it's mended.

@@ -58,15 +58,17 @@ fn run(options: Options) {
     :picks(file) => report.picks(load(file.path()), style)
     :result(file, winner, loser, entry) => {
       entered = save_result(file.path(), winner, loser, if entry.series { :series } else { :game })
-      "{entered.summary}\n\n{report.odds(entered.pool, style)}"
+      io.write_stdout("{entered.summary}\n\n") catch e { fail cut_short(options.command, e) }
+      report.odds(entered.pool, style)
     }
   }
 
-  io.with_stdout(add => add(output)) catch e {
-    // A game that was entered again would count twice.
-    saved = if options.command is :result(_, _, _, _) { "the result was saved, but " } else { "" }
-    fail OutputLost { why: "{saved}the output is incomplete: {e}" }
-  }
+  io.with_stdout(add => add(output)) catch e { fail cut_short(options.command, e) }
+}
+
+fn cut_short(command: Command, cause: io.Error) -> OutputLost {
+  saved = if command is :result(_, _, _, _) { "the result was saved, but " } else { "" }
+  OutputLost { why: "{saved}the output is incomplete: {cause}" }
 }
 
 fn load(path: Path) -> pool.Pool { pool.parse(io.read_text(path)) }
