@@ -40,3 +40,13 @@ test "faulty rounds are refused" {
   expect complaint("Final, {each("upset", "per seed")} 1", "a, 1\nb")
     == "an upset bonus needs every team's seed, and b has none"
 }
+
+test "a setting that has run into the round's name is refused" {
+  expect complaint(each("Final best of 5, points 4", "Final (Best-of-5)", "Final: best of 5"))
+    == `"best of" is part of this round's name, so give it its own cell, after a comma`
+}
+
+test "a name may describe a setting that the line also gives, or just use its words" {
+  expect parse("Final (best of 5), best of 5")[0].wins_needed == 3
+  expect parse(each("Round of 16", "The best of the rest", "Big upset day 2"))[0].wins_needed == 1
+}
