@@ -24,6 +24,8 @@
 - A bye isn't a match: it has no pick and earns no points. Two byes side by side pass a bye on.
 - A bracket has at least two teams. Teams may share a seed, and a win between equal seeds is no upset.
 - A series is the best of an odd number of games. Its points are earned once, not for each game.
+- A round whose name holds a setting and a number, as in `Final best of 5`, is refused unless its
+  line gives that setting too. Other words in a name, such as `Bo5`, are just a name.
 - If a pair's chance is given both ways, the two have to add up to exactly one.
 - Between sheets that score the same, the likelier winner is picked, and then the upper team,
   starting from the final.

@@ -128,17 +128,7 @@ test "a result reads back, whatever the names and however the file ends" (
   }
 }
 
-// All that a pool's numbers come from. Its names may change without harm.
-fn Pool.terms(self) -> (List<Int?>, List<Rules>, Estimates, Bracket) {
-  (
-    @teams.entrants.map(entrant => entrant.seed.map(seed => Int(seed))),
-    @rounds.map(rules => Rules { ..rules, name: "" }),
-    @estimates,
-    @bracket,
-  )
-}
-
-test "a comma that's left out or mistyped never changes the pool in silence" {
+test "a comma that's left out or mistyped is always noticed" {
   settings = each("best of 3, points 2", "points 2, upset 1", "upset .5", "per seed 1/2, best of 5")
   text = """
     [bracket]
@@ -156,13 +146,12 @@ test "a comma that's left out or mistyped never changes the pool in silence" {
     [results]
     Hares, beat, Foxes
     """
-  meant = parse(text)
+  expect parse(text) succeeds
   for at, byte in text.bytes {
     if byte != ',' { continue }
     for slip in ["", " ", "  ", ". ", "; ", ": ", " - ", "\t", " (", "， "] {
       // Each comma has a space after it, which is replaced too.
-      found = parse("{text[..at]}{slip}{text[at + 2..]}") catch _ { continue }
-      expect found.terms() == meant.terms()
+      expect parse("{text[..at]}{slip}{text[at + 2..]}") fails Mistake { .. }
     }
   }
 }

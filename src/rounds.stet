@@ -76,6 +76,16 @@ fn read_round(row: Row, teams: Teams) -> Rules {
     }
   }
 
+  // A comma that's missing would silently lose a setting too.
+  for setting in Setting.all {
+    if setting.is_in(name) and not seen.has(setting) {
+      label = setting.label.trim()
+      fail row.mistake(
+        "\"{label}\" is part of this round's name, so give it its own cell, after a comma"
+      )
+    }
+  }
+
   has_bonus = not rules.upset.top.is_zero() or not rules.per_seed.top.is_zero()
   if has_bonus and teams.entrants.first_where(entrant => entrant.seed is none) is some(unseeded) {
     fail row.mistake("an upset bonus needs every team's seed, and {unseeded.name} has none")
@@ -86,6 +96,14 @@ fn read_round(row: Row, teams: Teams) -> Rules {
 
 fn setting_of(cell: Str) -> Setting? {
   Setting.all.first_where(setting => cell.lower_ascii().starts_with(setting.label))
+}
+
+// The name has this setting's label and then a number, as in "Final (best-of-5)".
+fn Setting.is_in(self, name: Str) -> Bool {
+  plain = name.lower_ascii().replace("-", " ")
+  plain.split_text(@label).list()[1..].any(rest => {
+    rest.trim().trim_prefix(".").get(0) is some(first) and first.is_digit()
+  })
 }
 
 fn wins_needed(best_of: Str) -> WinsNeeded? {
