@@ -1,3 +1,4 @@
+import tasks
 import ./sections
 
 fn parse(table: Str) -> Estimates {
@@ -31,4 +32,18 @@ test "a faulty table is refused" {
   expect complaint(",a,b\na,60%") == "a can't play itself, so put - in that cell"
   expect complaint(",a,b\na,-,33%\nb,2/3")
     == "the chances of b and a against each other don't add up to one"
+}
+
+test "a long list of teams with hardly any chances is refused, in little memory" {
+  text = "[bracket]\n{List.filled_by(4096, team => "T{team}\n").join("")}[chances]\n,T1\nT0,1"
+  message = tasks.isolated(limits: tasks.Limits { memory: 1 << 25 }, () => {
+    found = sections.split(text)
+    _ = read(found.rows_of(:chances), teams.read(found.rows_of(:bracket))) catch mistake {
+      return mistake.message
+    }
+
+    "accepted"
+  })
+
+  expect message == "[chances] has nothing for T0 against T2"
 }
