@@ -1,3 +1,4 @@
+import tasks
 import ./model { Model, Sample }
 
 const three_teams = """
@@ -154,4 +155,26 @@ test "a comma that's left out or mistyped is always noticed" {
       expect parse("{text[..at]}{slip}{text[at + 2..]}") fails Mistake { .. }
     }
   }
+}
+
+const long = 4096
+
+test "reading takes memory in step with the file's size, whichever parts are long" {
+  names = List.filled_by(long, team => "T{team}")
+  text = [
+    "[bracket]",
+    each(names.join("\n"), "T0\nT1" + "\nbye".repeat(long - 2)),
+    "[chances]",
+    each(
+      ",T1\nT0,1",
+      ",{names[1..].join(",")}\nT0{",1".repeat(long - 1)}",
+      ",T0\n{names[1..].join(",1\n")},1",
+      ",{names.join(",")}\n{names.join("\n")}",
+    ),
+    "[results]",
+    each("", "T0, beat, T1\n".repeat(long)),
+  ].join("\n")
+  expect tasks.isolated(limits: tasks.Limits { memory: 200 * text.size }, () => {
+    _ = parse(text) catch _ {}
+  }) succeeds
 }
