@@ -31,8 +31,9 @@ pub fn Estimates.chance(self, winner: Team, loser: Team) -> Fraction {
   }
 }
 
-// The table while it's being read.
-type Draft { against_earlier: List<List<Fraction?>> }
+// The table while it's being read, by the later team and then the earlier. It has only the pairs
+// that were given, which may be far fewer than the bracket needs.
+type Draft { against_earlier: Map<(Team, Team), Fraction> = Map() }
 
 // What one cell of the table says.
 pub spec data Entry { team: Team, rival: Team, chance: Fraction }
@@ -67,10 +68,7 @@ pub fn read(rows: [Row], teams: Teams) -> Estimates {
   header = rows.first() else fail Mistake { message: "[chances] is missing or empty" }
   columns = header.cells[1..].map(name => teams.named_in(header, name))
 
-  var draft = Draft {
-    against_earlier: List.filled_by(teams.count(), team => List<Fraction?>.filled(team, none)),
-  }
-
+  var draft = Draft {}
   for at in 1..rows.size {
     invariant every done in 1..at {
       draft.has_row(teams, header, rows[done], rows[done].cells.size)
@@ -112,9 +110,13 @@ fn Draft.add(edit self, team: Team, rival: Team, chance: Fraction) -> Bool {
   if team == rival { return chance.compare(Fraction(1, 2)) == 0 }
 
   later_wins = if team > rival { chance } else { chance.complement() }
-  edit known = @against_earlier[max(team, rival)][min(team, rival)]
-  if known is some(given) { return given.compare(later_wins) == 0 }
-  known = later_wins
+  pair = (max(team, rival), min(team, rival))
+  if @against_earlier.get(pair) is some(given) {
+    proof equals_stand_in(given, later_wins)
+    return given.compare(later_wins) == 0
+  }
+
+  @against_earlier[pair] = later_wins
   true
 }
 
@@ -134,7 +136,7 @@ fn Draft.finish(self, teams: Teams) -> Estimates {
   }
 
   against_earlier = List.filled_by(teams.count(), team => List.filled_by(team, rival => {
-    @against_earlier[team][rival] else fail Mistake {
+    @against_earlier.get((team, rival)) else fail Mistake {
       message: "[chances] has nothing for {teams.name(rival)} against {teams.name(team)}",
     }
   }))
