@@ -81,6 +81,7 @@ Stet's own libraries, such as its big numbers, as given.
 - A result counts once, for its winner and in its own match. It can knock out only its loser.
 - The text that `result` saves is all that was in the file, and then the line for that winner and
   loser, with a line break or a heading before it if it needs one. No other command changes a file.
+- `result` succeeds only if it has saved. It says what it saved before it works out the new odds.
 
 **The picks**
 - The sheet has one pick for each match, between the teams that it sent there. It never advances a
@@ -93,7 +94,7 @@ Stet's own libraries, such as its big numbers, as given.
 Python, checks every printed cell for random pools of up to 32 slots and series of up to nine games.
 - Splitting the file into cells, and reading its numbers, its seeds and `[rounds]`.
 - A sound file is accepted, and one that leaves out a pair's chance is refused.
-- The line that `result` adds reads back as the same result.
+- The line that `result` adds reads back as the same result, and the odds that it prints include it.
 - The list that `meetings` prints, which multiplies two proved chances for each pair.
 - Printing: the names beside the numbers, the order of rows, rounding, lowest terms, the word `out`,
   and the sentence with a series' score.

@@ -42,6 +42,10 @@ fn run(options: Options) {
       and (extent == :series) == entry.series
   }
 
+  // It always tries to, and doesn't succeed unless it has.
+  claim if options.command is :result(_, _, _, _) { save_result called }
+  claim if succeeds and options.command is :result(_, _, _, _) { save_result returned _ }
+
   // A game that's entered again counts twice. So a saved result is always reported, and before any
   // odds are worked out, which can take long enough for the user to give up.
   claim after save_result returned _ { io.write_stdout called }
@@ -76,7 +80,8 @@ fn load(path: Path) -> pool.Pool { pool.parse(io.read_text(path)) }
 // Other runs wait while this one checks its result and saves it.
 fn save_result(path: Path, winner: Str, loser: Str, extent: Extent) -> pool.Entered {
   claim never uses files except [io.update]
-  claim io.update.calls.size <= 1
+  claim io.update.calls.size == 1
+  claim succeeds == io.update returned _
 
   var saved: pool.Entered? = none
   io.update(path, contents => {
@@ -86,6 +91,13 @@ fn save_result(path: Path, winner: Str, loser: Str, extent: Extent) -> pool.Ente
         and was.utf8() is some(before)
         and pool.enter(before, winner, loser, extent) returns after
         and result == after.text.bytes
+    }
+
+    // A result that the pool accepts is never turned away here.
+    claim if contents is some(was)
+        and was.utf8() is some(before)
+        and pool.enter(before, winner, loser, extent) returns _ {
+      succeeds
     }
 
     bytes = contents else fail io.error(path, :missing)
