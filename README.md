@@ -35,8 +35,8 @@ Build it with `stet release -o out/knockout`, and try it on a copy of [example.t
 | `result FILE WINNER LOSER` | Adds one game to the file, and prints the new odds. With `--series`, it adds a whole series. |
 
 `--exact` prints fractions in place of rounded numbers. The exit code is 1 for a mistake in the file
-or a refused result, 2 for a wrong command line or a file that can't be opened, and 3 if the file
-or the output couldn't be written.
+or a refused result, and 2 for a wrong command line or a file that can't be read or locked. Neither
+changes the file. It's 3 if the save or the output failed, and then the file may have the result.
 
 ## The file
 It's plain text in sections, with commas between cells, so a name can't hold a comma. Case doesn't

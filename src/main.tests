@@ -191,3 +191,20 @@ test "a result is reported as saved even if the reader has gone" with scenarios 
     expect read_file("trio") == "{trio}\n[results]\nFoxes, beat, Hares\n"
   })
 }
+
+test "the exit code says whether a disk's failure may have left the result in" with scenarios {
+  with_tool(() => {
+    // The first change takes the lock, before the file is read.
+    scenarios.main_host().edit_disk(disk => { disk.failing_changes = [0] })
+    expect run_command("result trio Foxes Hares")
+      == refused(2, `"trio": the system reported an error`)
+    expect read_file("trio") == trio
+
+    scenarios.main_host().edit_disk(disk => { disk.free_bytes = 0 })
+    expect run_command("result trio Foxes Hares") == refused(
+      3,
+      `"trio": the disk is full, so see if the file has the result before you enter it again`,
+    )
+    expect read_file("trio") == trio
+  })
+}
