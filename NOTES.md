@@ -7,6 +7,12 @@
   have been entered as reaching that match, so a mistyped name can't knock out a whole group.
 - **Do the picks use the results so far?** Here they do: the sheet is the best one given all that's
   known, and its expected score includes the matches that are over.
+- **Should a series' length have a limit?** Here it has none, as the spec gives none. With six teams,
+  a best of 10,001 takes a tenth of a second and a best of 100,001 takes 12 seconds, so a mistyped
+  length looks like a hang. A limit would refuse it with its line number.
+- **Must every name be allowed?** Here a team can't be called `bye` or start with `#`, and one that
+  starts with `[` needs a seed. Such a file is refused, but the message doesn't say that the name
+  is the cause. Allowing them would need quotes in the file.
 
 ## Rules that must always hold
 1. The title chances add up to exactly one.
