@@ -208,3 +208,60 @@ test "the exit code says whether a disk's failure may have left the result in" w
     expect read_file("trio") == trio
   })
 }
+
+// Every command refuses the file with this message, prints nothing else and leaves it as it was.
+fn expect_mistake(text: Str, message: Str) {
+  write_file("bad", text)
+  for arguments in ["odds bad", "meetings bad", "picks bad", "result bad Yale Navy"] {
+    expect run_command(arguments) == refused(1, message)
+    expect read_file("bad") == text
+  }
+}
+
+test "a team that's written as #1 Duke is refused, and not left out" with scenarios {
+  text = """
+    [bracket]
+    #1 Duke
+    #2 Kansas
+    Yale
+    Navy
+    [chances]
+    vs, Yale, Navy
+    #1 Duke, 90%, 90%
+    #2 Kansas, 80%, 80%
+    Yale, -, 60%
+    """
+  message =
+    `line 2: a team's name can't start with "#", and a space after the "#" makes it a comment`
+  with_tool(() => {
+    expect_mistake(text, message)
+    expect_mistake(text.replace("#2 ", ""), message)
+  })
+}
+
+test "any other line that starts with # is a comment" with scenarios {
+  text = """
+    #2027 cup
+    [bracket]
+    # 1 plays 4
+    #East
+    [IT] Owls, 1
+    bye, 4
+    Foxes #2, 2
+    Hares, 3
+    [chances]
+    #1 game each
+    vs, Foxes #2, Hares
+    [IT] Owls, 60%, 80%
+    Foxes #2, -, 75%
+    """
+  with_tool(() => {
+    write_file("cup", text)
+    expect run_command("odds cup") == printed([
+      "Team       Final  Title",
+      "[IT] Owls   100%  65.0%",
+      "Foxes #2   75.0%  30.0%",
+      "Hares      25.0%   5.0%",
+    ])
+  })
+}
