@@ -1,3 +1,5 @@
+import sim
+
 test "comments, blank lines and a spreadsheet's padding are skipped" {
   found = split(
     "\u{feff}# Ours\r\n[Bracket],,\r\n,,\r\n Owls , 1,\r\n\r\n[chances]\r\n,Owls\r\n[results]"
@@ -14,3 +16,56 @@ expect split("[results]\na\n[rounds]\nb\n[results]\nc").rows_of(:results).map(ro
 
 expect split("\nOwls") fails Mistake { line: 2, .. }
 expect split("[teams]") fails Mistake { line: 1, .. }
+
+type Digit = Int where 0 <= it <= 9
+
+// What a line's writer means by it. A ranked team is written as on the sports pages.
+type Meant = heading(Section) | team(Digit) | ranked_team(Digit) | comment(Digit) | blank
+
+fn Meant.written(self) -> Text {
+  forms: List<Text> = match self {
+    :heading(section) => ["[{section.name}]", "[{section.name.upper_ascii()}]"]
+    :team(n) => ["Duke #{n}", "{n} Duke", "Duke, #{n}", ", #{n} Duke"]
+    :ranked_team(n) => ["#{n}", "#{n} Duke", "#{n}Duke", "#{n}6 Duke, 16"]
+    :comment(n) => [
+      "#",
+      "# {n} Duke",
+      "#\t{n}",
+      "##{n}",
+      "#,{n}",
+      "#-{n}",
+      "#Sales",
+      "#１",
+      "#/",
+      "#:",
+    ]
+    :blank => [""]
+  }
+
+  indents: List<Text> = ["", " ", "\t", "\u{a0}"]
+  endings: List<Text> = ["\n", "\r\n", ",,\n"]
+  "{sim.one_of(indents)}{sim.one_of(forms)}{sim.one_of(endings)}"
+}
+
+test "each team in [bracket] is kept, or else refused at its line" (lines: List<Meant>) {
+  var text = "[bracket]\n", section = Section.bracket
+  var kept = List<Size>(), refused = List<Size>()
+  for at, meant in lines {
+    text += meant.written()
+    match meant {
+      :heading(next) => section = next
+      :team(_) => kept.push(at + 2)
+      :ranked_team(_) if section == :bracket => refused.push(at + 2)
+      else => {}
+    }
+  }
+
+  found = split(text) catch mistake {
+    expect refused.first() is some(line) and mistake.line == line
+    expect mistake.message.starts_with(`a team's name can't start with "#"`)
+    return
+  }
+
+  expect refused.is_empty()
+  expect found.rows.map(row => row.line) == kept
+}
