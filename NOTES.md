@@ -23,6 +23,7 @@
 6. No other sheet has a higher expected score.
 7. Entering a result never loses anything that was in my file.
 8. The recommended sheet never goes against a result that has been entered.
+9. A team that I list as `#1 Duke` is never left out of the odds in silence.
 
 ## Other rules
 - Games are independent, and a pair's chance is the same in every game. Results don't change it.

@@ -40,7 +40,9 @@ changes the file. It's 3 if the save or the output failed, and then the file may
 
 ## The file
 It's plain text in sections, with commas between cells, so a name can't hold a comma. Case doesn't
-matter, and a line that starts with `#` is a comment.
+matter, and a line that starts with `#` is a comment. But in `[bracket]`, a line that starts with `#`
+and then at once a digit from 0 to 9 is refused, so that a team such as `#1 Duke` isn't left out.
+A space after the `#` makes it a comment. The rule goes no further: `#Sales` is read as a comment.
 
 - **`[bracket]`** lists the slots from top to bottom: 2, 4, 8 or any other power of two. Each is
   `bye`, or a team and its seed, as in `Owls, 1`. Only upset bonuses need seeds.
@@ -93,7 +95,7 @@ Stet's own libraries, such as its big numbers, as given.
 **Only tested.** One model lists every way that a tournament of eight slots can go. Another, in
 Python, checks every printed cell for random pools of up to 32 slots and series of up to nine games.
 - Splitting the file into cells, and reading its numbers, its seeds and `[rounds]`.
-- A sound file is accepted, and one that leaves out a pair's chance is refused.
+- A sound file is accepted, and one that leaves out a pair's chance or lists `#1 Duke` is refused.
 - The line that `result` adds reads back as the same result, and the odds that it prints include it.
 - The list that `meetings` prints, which multiplies two proved chances for each pair.
 - Printing: the names beside the numbers, the order of rows, rounding, lowest terms, the word `out`,

@@ -27,7 +27,19 @@ pub fn split(text: Str) -> Sections {
   for index, content in text.trim_prefix("\u{feff}").lines() {
     line = index + 1
     cells = cells_of(content)
-    if cells.is_empty() or cells[0].starts_with("#") { continue }
+    if cells.is_empty() { continue }
+
+    if cells[0].strip_prefix("#") is some(comment) {
+      // Otherwise a team that's written as "#1 Duke" would silently be left out.
+      if found.last == :bracket and comment.get(0) is some(first) and first.is_digit() {
+        fail Mistake {
+          line,
+          message: `a team's name can't start with "#", and a space after the "#" makes it a comment`,
+        }
+      }
+
+      continue
+    }
 
     if cells.size == 1 and cells[0].starts_with("[") {
       found.last = heading(cells[0]) else fail Mistake {
