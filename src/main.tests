@@ -212,7 +212,7 @@ test "the exit code says whether a disk's failure may have left the result in" w
 // Every command refuses the file with this message, prints nothing else and leaves it as it was.
 fn expect_mistake(text: Str, message: Str) {
   write_file("bad", text)
-  for arguments in ["odds bad", "meetings bad", "picks bad", "result bad Yale Navy"] {
+  for arguments in ["odds bad", "meetings bad", "picks bad", "result bad Owls Foxes"] {
     expect run_command(arguments) == refused(1, message)
     expect read_file("bad") == text
   }
@@ -263,5 +263,19 @@ test "any other line that starts with # is a comment" with scenarios {
       "Foxes #2   75.0%  30.0%",
       "Hares      25.0%   5.0%",
     ])
+  })
+}
+
+fn final_of(games: Str) -> Text {
+  "[bracket]\nOwls\nFoxes\n[rounds]\nFinal, best of {games}\n[chances]\nvs, Foxes\nOwls, 60%\n"
+}
+
+test "a series is the best of at most 99 games" with scenarios {
+  with_tool(() => {
+    write_file("cup", final_of("99"))
+    expect run_command("odds cup") == printed(["Team   Title", "Owls   97.8%", "Foxes   2.2%"])
+    for games in ["101", "100", "1000001", "99999999999999999999999"] {
+      expect_mistake(final_of(games), "line 5: a series is the best of at most 99 games")
+    }
   })
 }
