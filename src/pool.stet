@@ -19,6 +19,9 @@ pub type Pool {
   claim keeps_slots(@bracket, @teams.slots)
   claim @bracket.ends_before(@rounds.size)
 
+  // No series is longer than 99 games. All odds, and all that's saved, come from a Pool.
+  claim every rules in @rounds { 2 * rules.wins_needed - 1 <= 99 }
+
 // A result that can't be entered.
 pub data Refused { why: Text }
 

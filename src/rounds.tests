@@ -50,3 +50,33 @@ test "a name may describe a setting that the line also gives, or just use its wo
   expect parse("Final (best of 5), best of 5")[0].wins_needed == 3
   expect parse(each("Round of 16", "The best of the rest", "Big upset day 2"))[0].wins_needed == 1
 }
+
+const too_long = "a series is the best of at most 99 games"
+
+test "a series' length is accepted just when it's odd and at most 99, however it's written" {
+  prefix = each("", "+", "0".repeat(30))
+  for games in 0..=300 {
+    line = "Final, best of {prefix}{games}"
+    if games > 99 {
+      expect complaint(line) == too_long
+    } else if games % 2 == 1 {
+      expect parse(line)[0].wins_needed == (games + 1) / 2
+    } else {
+      expect complaint(line).starts_with("a series is the best of an odd")
+    }
+  }
+}
+
+test "a whole number is too long a series, however many digits it has" {
+  for size in 3..=40 {
+    for digits in ["1".repeat(size), "8".repeat(size), "9".repeat(size * 150)] {
+      for number in [digits, "+{digits}"] {
+        expect complaint("Final, best of {number}") == too_long
+      }
+
+      for other in ["-{digits}", "{digits}x", "{digits}.5"] {
+        expect complaint("Final, best of {other}").starts_with("a series is the best of an odd")
+      }
+    }
+  }
+}
