@@ -41,10 +41,21 @@ if [ -w /dev/full ]; then
   expect_text pool.txt 'Owls, beat, Otters'
 fi
 
-# Nor must one that's stopped while it works out the odds, which here would take minutes.
-sed 's/best of 5/best of 999999/' "$(dirname "$0")/../example.txt" > slow.txt
+# Nor must one that's stopped while it works out the odds, which here would take minutes:
+# the series are long, and no two chances have the same bottom.
+{
+  echo '[bracket]'
+  seq -f 'T%g' 128
+  echo '[rounds]'
+  seq -f 'Round %g, best of 99' 7
+  echo '[chances]'
+  echo "vs,$(seq -s , -f 'T%g' 128)"
+  for team in $(seq 2 128); do
+    echo "T$team,$(seq -s , -f "1/${team}000000%g" $((team - 1)))"
+  done
+} > slow.txt
 : > out
-"$PROGRAM" result slow.txt Otters Hares > out &
+"$PROGRAM" result slow.txt T1 T2 > out &
 running=$!
 for _ in $(seq 200); do
   if [ -s out ]; then break; fi
@@ -52,8 +63,9 @@ for _ in $(seq 200); do
 done
 kill "$running"
 wait "$running" || true
-expect_text slow.txt 'Otters, beat, Hares'
-expect_text out 'Quarterfinal: Otters knocked out Hares.'
+expect_text slow.txt 'T1, beat, T2'
+expect_text out 'Round 1: T1 beat T2, which makes it 1-0.'
+if grep -q Title out; then echo "the odds came before the run was stopped"; exit 1; fi
 
 expect_exit 2 "$PROGRAM" odds missing
 expect_text err 'no such file or folder'
