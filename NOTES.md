@@ -7,9 +7,6 @@
   have been entered as reaching that match, so a mistyped name can't knock out a whole group.
 - **Do the picks use the results so far?** Here they do: the sheet is the best one given all that's
   known, and its expected score includes the matches that are over.
-- **Should a series' length have a limit?** Here it has none, as the spec gives none. With six teams,
-  a best of 10,001 takes a tenth of a second and a best of 100,001 takes 12 seconds, so a mistyped
-  length looks like a hang. A limit would refuse it with its line number.
 - **Must every name be allowed?** Here a team can't be called `bye` or start with `#`, and one that
   starts with `[` needs a seed. Such a file is refused, but the message doesn't say that the name
   is the cause. Allowing them would need quotes in the file.
@@ -24,6 +21,7 @@
 7. Entering a result never loses anything that was in my file.
 8. The recommended sheet never goes against a result that has been entered.
 9. A team that I list as `#1 Duke` is never left out of the odds in silence.
+10. A series of more than 99 games is refused before any odds are worked out or anything is saved.
 
 ## Other rules
 - Games are independent, and a pair's chance is the same in every game. Results don't change it.

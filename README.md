@@ -48,7 +48,7 @@ A space after the `#` makes it a comment. The rule goes no further: `#Sales` is 
   `bye`, or a team and its seed, as in `Owls, 1`. Only upset bonuses need seeds.
 - **`[rounds]`** has a line for each round: its name, and then any of the settings below. Without
   this section, every match is a single game.
-  - `best of 5` makes it a series.
+  - `best of 5` makes it a series, of at most 99 games.
   - `points 2` is what a right pick earns. `picks` needs it for every round.
   - `upset 1` is a bonus if the pick beats a team with a better seed.
   - `per seed 0.5` adds to that bonus for each place between the two seeds.
@@ -68,6 +68,7 @@ Stet's own libraries, such as its big numbers, as given.
 **The bracket**
 - It has just the teams in `[bracket]`. Any two of them can meet only in the round that their slots
   lead to, and no result moves a team. A name leads to the one team that has it.
+- No pool that's accepted has a series of more than 99 games.
 
 **The odds**
 - Each chance in `[chances]` is used for its row's team against its column's.
@@ -96,6 +97,7 @@ Stet's own libraries, such as its big numbers, as given.
 Python, checks every printed cell for random pools of up to 32 slots and series of up to nine games.
 - Splitting the file into cells, and reading its numbers, its seeds and `[rounds]`.
 - A sound file is accepted, and one that leaves out a pair's chance or lists `#1 Duke` is refused.
+  So is one that asks for more than 99 games.
 - The line that `result` adds reads back as the same result, and the odds that it prints include it.
 - The list that `meetings` prints, which multiplies two proved chances for each pair.
 - Printing: the names beside the numbers, the order of rows, rounding, lowest terms, the word `out`,

@@ -4,6 +4,9 @@ import ./sections { Mistake, Row }
 import ./series { WinsNeeded }
 import ./teams { Teams }
 
+// A mistyped length would otherwise look like a hang.
+const max_games = 99
+
 pub data Rules {
   name: Text,
   wins_needed: WinsNeeded = 1,
@@ -21,6 +24,10 @@ table Setting | label: Str {
 
 // With no rows, every match is a single game.
 pub fn read(rows: [Row], teams: Teams) -> List<Rules> {
+  claim if succeeds {
+    every rules in result { 2 * rules.wins_needed - 1 <= max_games }
+  }
+
   count = teams.round_count()
   if rows.is_empty() {
     return List.filled_by(count, round => Rules { name: usual_name(round, count) })
@@ -45,6 +52,8 @@ fn usual_name(round: Int, count: Int) -> Text {
 }
 
 fn read_round(row: Row, teams: Teams) -> Rules {
+  claim if succeeds { 2 * result.wins_needed - 1 <= max_games }
+
   // Otherwise a line with no name would silently lose its first setting.
   name = row.cells[0]
   if name.is_empty() or setting_of(name) is not none {
@@ -68,8 +77,7 @@ fn read_round(row: Row, teams: Teams) -> Rules {
 
     value = cell[setting.label.size..].trim()
     match setting {
-      :best_of => rules.wins_needed = wins_needed(value)
-        else fail row.mistake("a series is the best of an odd number of games, not \"{value}\"")
+      :best_of => rules.wins_needed = wins_needed(row, value)
       :points => rules.points = amount(row, value)
       :upset => rules.upset = amount(row, value)
       :per_seed => rules.per_seed = amount(row, value)
@@ -106,9 +114,16 @@ fn Setting.is_in(self, name: Str) -> Bool {
   })
 }
 
-fn wins_needed(best_of: Str) -> WinsNeeded? {
-  games = try Size.of(try best_of.to_int())
-  if games % 2 == 1 { games / 2 + 1 } else { none }
+fn wins_needed(row: Row, best_of: Str) -> WinsNeeded {
+  too_long = row.mistake("a series is the best of at most {max_games} games")
+  not_odd = row.mistake("a series is the best of an odd number of games, not \"{best_of}\"")
+  games = best_of.parse_int() catch reason {
+    fail if reason == :too_large and not best_of.starts_with("-") { too_long } else { not_odd }
+  }
+
+  if games > max_games { fail too_long }
+  if games < 1 or games % 2 == 0 { fail not_odd }
+  games / 2 + 1
 }
 
 fn amount(row: Row, text: Str) -> Fraction {
