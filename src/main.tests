@@ -279,3 +279,25 @@ test "a series is the best of at most 99 games" with scenarios {
     }
   })
 }
+
+const not_a_team = `a team can't be called "bye", which is an empty slot in [bracket]`
+
+test "a team that's called Bye is told that its name is the cause" with scenarios {
+  text = """
+    [bracket]
+    Bye, 1
+    Yale, 4
+    Kansas, 2
+    Navy, 3
+    [chances]
+    vs, Yale, Kansas, Navy
+    Bye, 90%, 55%, 90%
+    Yale, -, 20%, 60%
+    Kansas, -, -, 80%
+    """
+  with_tool(() => {
+    expect_mistake(text, "line 8: {not_a_team}")
+    expect run_command("result trio Owls Bye") == refused(1, "refused: {not_a_team}")
+    expect read_file("trio") == trio
+  })
+}
