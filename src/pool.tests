@@ -178,3 +178,49 @@ test "reading takes memory in step with the file's size, whichever parts are lon
     _ = parse(text) catch _ {}
   }) succeeds
 }
+
+const byes: List<Text> = ["bye", "byE", "bYe", "bYE", "Bye", "ByE", "BYe", "BYE", " bye\u{a0}"]
+const not_a_team = `a team can't be called "bye"`
+
+test "whichever team of a sound file is renamed to bye, the message says so at its first use" {
+  count = each(2..=4)
+  names = List.filled_by(count, team => "T{team}")
+  var lines: List<Text> = ["[bracket]"]
+  for name in names { lines.push("{name}, 1") }
+  if count == 3 { lines.push("bye") }
+
+  // The first team has only a row, and the last only a column.
+  lines += ["[chances]", "vs,{names[1..].join(",")}"]
+  header_line = lines.size
+  for team in 0..count - 1 {
+    lines.push("{names[team]}{",-".repeat(team)}{",1".repeat(count - 1 - team)}")
+  }
+
+  text = lines.join("\n")
+  expect parse(text) succeeds
+  for team, name in names {
+    for bye in byes {
+      expect parse(text.replace(name, bye)) fails Mistake { line, message }
+        and line == header_line + (if team == 0 { 1 } else { 0 })
+        and message.starts_with(not_a_team)
+    }
+  }
+}
+
+test "a result that has bye as a team says so, whatever its other name" {
+  other = each("Owls", "Bats", "bye")
+  (is_winner, extent) = (each(true, false), each(Extent.all))
+  for bye in byes {
+    winner: Str = if is_winner { bye } else { other }
+    loser: Str = if is_winner { other } else { bye }
+    expect complaint("{winner}, {verb(extent)}, {loser}").starts_with("line 14: {not_a_team}")
+    expect enter(three_teams, winner, loser, extent) fails Refused { why }
+      and why.starts_with(not_a_team)
+  }
+}
+
+test "bye is still allowed where it isn't a team" {
+  expect parse(three_teams.replace("bye", "Bye, 4")) == parse(three_teams)
+  expect parse(three_teams.replace(", Foxes", "bye, Foxes")) == parse(three_teams)
+  expect parse(three_teams.replace("Owls", each("Byes", "Goodbye", "Bye Bye"))) succeeds
+}
