@@ -80,6 +80,16 @@ pub fn read(rows: [Row], teams: Teams) -> Estimates {
   draft.finish(teams)
 }
 
+// Refuses a table that has a column or a row for "bye".
+pub fn refuse_bye(rows: [Row]) {
+  for at, row in rows {
+    names = if at == 0 { row.cells[1..] } else { row.cells[..1] }
+    for name in names {
+      if teams.is_bye(name) { fail row.mistake(teams.unknown(name)) }
+    }
+  }
+}
+
 fn Draft.add_row(edit self, teams: Teams, header: Row, columns: [Team], row: Row) {
   proved require columns.size == header.cells.size - 1
   proved require every at, team in columns { teams.find(header.cells[at + 1]) == team }

@@ -72,9 +72,14 @@ pub fn parse(text: Str) -> Pool {
   }
 
   file = sections.split(text)
+  chance_rows = file.rows_of(:chances)
+
+  // This comes first, or a bracket of Bye and one other team would only be called too small.
+  estimates.refuse_bye(chance_rows)
+
   entered = teams.read(file.rows_of(:bracket))
   rules = rounds.read(file.rows_of(:rounds), entered)
-  chances = estimates.read(file.rows_of(:chances), entered)
+  chances = estimates.read(chance_rows, entered)
   drawn = draw(entered, rules) else panic("there are at least two teams")
 
   var pool = Pool {
@@ -194,11 +199,13 @@ fn Pool.read_result(edit self, row: Row) {
 }
 
 fn Pool.result_of(self, winner: Str, loser: Str, extent: Extent) -> Result {
-  Result { winner: @team_called(winner), loser: @team_called(loser), extent }
-}
+  unknown = match (@teams.find(winner), @teams.find(loser)) {
+    (some(won), some(lost)) => return Result { winner: won, loser: lost, extent }
+    (some(_), none) => loser
+    (none, _) => if teams.is_bye(loser) { loser } else { winner }
+  }
 
-fn Pool.team_called(self, name: Str) -> Team {
-  @teams.find(name) else fail Refused { why: teams.unknown(name) }
+  fail Refused { why: teams.unknown(unknown) }
 }
 
 fn Pool.record(edit self, real: Result) -> Standing {

@@ -38,7 +38,16 @@ pub fn Teams.named_in(self, row: Row, name: Str) -> Team {
   @find(name) else fail row.mistake(unknown(name))
 }
 
-pub fn unknown(name: Str) -> Text { "the bracket has no team called \"{name}\"" }
+pub fn is_bye(name: Str) -> Bool { unicode.name_key(name) == "bye" }
+
+// Says why a name leads to no team.
+pub fn unknown(name: Str) -> Text {
+  if is_bye(name) {
+    return `a team can't be called "bye", which is an empty slot in [bracket]`
+  }
+
+  "the bracket has no team called \"{name}\""
+}
 
 pub fn Teams.round_count(self) -> Size {
   var rounds: Size = 0
