@@ -301,3 +301,13 @@ test "a team that's called Bye is told that its name is the cause" with scenario
     expect read_file("trio") == trio
   })
 }
+
+test "a team whose name starts with [ is told that it needs a seed" with scenarios {
+  with_tool(
+    () => expect_mistake(
+      "[bracket]\n[IT] Owls\n[HR] Foxes\n[chances]\nvs, [HR] Foxes\n[IT] Owls, 60%\n",
+      "line 2: the sections are [bracket], [rounds], [chances] and [results], "
+        + `and a team whose name starts with "[" needs a seed`,
+    )
+  )
+}
