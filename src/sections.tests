@@ -69,3 +69,16 @@ test "each team in [bracket] is kept, or else refused at its line" (lines: List<
   expect refused.is_empty()
   expect found.rows.map(row => row.line) == kept
 }
+
+test "an unknown heading gets the advice of a seed just in [bracket], where that mends it" {
+  name = "[" + each("", "]", "IT", "IT]", "IT] Owls", "rounds] Owls", "round]")
+  listed = "the sections are [bracket], [rounds], [chances] and [results]"
+  advice = `, and a team whose name starts with "[" needs a seed`
+  expect split(name) fails Mistake { line: 1, message } and message == listed
+
+  (earlier, section) = (each(Section.all), each(Section.all))
+  text = "[{earlier.name}]\n[{section.name}]\nFoxes\n{name}"
+  wanted = if section == :bracket { listed + advice } else { listed }
+  expect split(text + each("", ",,")) fails Mistake { line: 4, message: said } and said == wanted
+  expect split("{text}, 1").rows[1] == Row { section, line: 4, cells: [name, "1"] }
+}
