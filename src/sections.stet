@@ -42,11 +42,8 @@ pub fn split(text: Str) -> Sections {
     }
 
     if cells.size == 1 and cells[0].starts_with("[") {
-      found.last = heading(cells[0]) else fail Mistake {
-        line,
-        message: "the sections are [bracket], [rounds], [chances] and [results]",
-      }
-
+      found.last = heading(cells[0])
+        else fail Mistake { line, message: unknown_heading(found.last) }
       continue
     }
 
@@ -68,4 +65,10 @@ fn cells_of(line: Str) -> List<Text> {
 
 fn heading(cell: Str) -> Section? {
   Section.all.first_where(section => cell.equals_no_case_ascii("[{section.name}]"))
+}
+
+fn unknown_heading(section: Section?) -> Text {
+  listed = "the sections are [bracket], [rounds], [chances] and [results]"
+  if section != :bracket { return listed }
+  "{listed}, and a team whose name starts with \"[\" needs a seed"
 }
