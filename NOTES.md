@@ -1,15 +1,7 @@
 # Notes
 
 ## Open questions about the spec
-- **What is an upset?** The spec doesn't say. Here it's a win over a team with a better (lower)
-  seed. The bonus depends on the team that's really beaten, not on the one that the sheet named.
-- **May results be entered out of order?** Here they may not. A result is refused until both teams
-  have been entered as reaching that match, so a mistyped name can't knock out a whole group.
-- **Do the picks use the results so far?** Here they do: the sheet is the best one given all that's
-  known, and its expected score includes the matches that are over.
-- **Must every name be allowed?** Here a team can't be called `bye` or start with `#`, and one that
-  starts with `[` needs a seed. Such a file is refused, but the message doesn't say that the name
-  is the cause. Allowing them would need quotes in the file.
+None.
 
 ## Rules that must always hold
 1. The title chances add up to exactly one.
@@ -26,6 +18,10 @@
 ## Other rules
 - Games are independent, and a pair's chance is the same in every game. Results don't change it.
 - A real result stands even if its chance was given as zero.
+- Results are entered in order: both teams must have reached the match.
+- The picks use the results so far, and their expected score includes the matches that are over.
+- An upset is a win over a better (lower) seed. It's judged by the team that's really beaten, not by
+  the one that the sheet named.
 - A bye isn't a match: it has no pick and earns no points. Two byes side by side pass a bye on.
 - A bracket has at least two teams. Teams may share a seed, and a win between equal seeds is no upset.
 - A series is the best of an odd number of games. Its points are earned once, not for each game.
@@ -39,3 +35,4 @@
 - Entering the same game twice in a series counts as two games, so `result` prints the score
   as soon as it has saved, before it works out the odds. Stopping it after that doesn't undo the game.
 - A mistake anywhere in the file, even in an old result, stops every command until it's mended.
+  If there are several, one is reported at a time.

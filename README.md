@@ -39,13 +39,14 @@ or a refused result, and 2 for a wrong command line or a file that can't be read
 changes the file. It's 3 if the save or the output failed, and then the file may have the result.
 
 ## The file
-It's plain text in sections, with commas between cells, so a name can't hold a comma. Case doesn't
-matter, and a line that starts with `#` is a comment. But in `[bracket]`, a line that starts with `#`
-and then at once a digit from 0 to 9 is refused, so that a team such as `#1 Duke` isn't left out.
-A space after the `#` makes it a comment. The rule goes no further: `#Sales` is read as a comment.
+It's plain text in sections, with commas between cells. Case doesn't matter, and a line that starts
+with `#` is a comment. But in `[bracket]`, a line that starts with `#` and then at once a digit from
+0 to 9 is refused, so that a team such as `#1 Duke` isn't left out. A space after the `#` makes it a
+comment. The rule goes no further: `#Sales` is read as a comment.
 
 - **`[bracket]`** lists the slots from top to bottom: 2, 4, 8 or any other power of two. Each is
-  `bye`, or a team and its seed, as in `Owls, 1`. Only upset bonuses need seeds.
+  `bye`, or a team and its seed, as in `Owls, 1`. Only upset bonuses, and names that start with
+  `[`, need seeds.
 - **`[rounds]`** has a line for each round: its name, and then any of the settings below. Without
   this section, every match is a single game.
   - `best of 5` makes it a series, of at most 99 games.
@@ -56,6 +57,10 @@ A space after the `#` makes it a comment. The rule goes no further: `#Sales` is 
   as `60%`, `0.6` or `3/5`. Each pair is needed only once, so other cells may be blank or `-`.
 - **`[results]`** has lines such as `Owls, beat, Foxes` for a game and `Owls, knocked out, Foxes`
   for a whole series. `result` writes these. To undo one, delete its line.
+
+A team's name can't start with `#`, or hold a comma or a control character. It can't be `bye`, in any
+case, which is an empty slot even if it has a seed. A name that starts with `[` needs a seed, as in
+`[IT] Owls, 1`, or it's read as a heading.
 
 Exact numbers get long. With chances such as 62.5%, 64 teams take a few hundredths of a second, and
 1,024 teams in best-of-seven series take from 4 to 30 seconds, depending on the command.
@@ -102,6 +107,7 @@ Python, checks every printed cell for random pools of up to 32 slots and series 
 - The list that `meetings` prints, which multiplies two proved chances for each pair.
 - Printing: the names beside the numbers, the order of rows, rounding, lowest terms, the word `out`,
   and the sentence with a series' score.
+- The words of each refusal, and its line number.
 - Which sheet is picked when several score the same.
 - A crash or a second `result` at the same time doesn't damage the file or lose a saved result.
 
