@@ -14,6 +14,10 @@ None.
 8. The recommended sheet never goes against a result that has been entered.
 9. A team that I list as `#1 Duke` is never left out of the odds in silence.
 10. A series of more than 99 games is refused before any odds are worked out or anything is saved.
+11. The Win chances add up to exactly one, and nobody who can still finish first is shown as `out`.
+12. No entrant can finish below their Points or above their Most, and some way of finishing reaches
+    Most.
+13. A sheet that advances a team that it picked to lose is never scored.
 
 ## Other rules
 - Games are independent, and a pair's chance is the same in every game. Results don't change it.
@@ -30,6 +34,13 @@ None.
 - If a pair's chance is given both ways, the two have to add up to exactly one.
 - Between sheets that score the same, the likelier winner is picked, and then the upper team,
   starting from the final.
+- An entrant's pick is right if that team wins that match, whoever it beats there.
+- A pick that's blank, `bye` or no team's name is a wrong pick like any other. Of several wrong picks
+  in a line, the first is reported.
+- Two entrants' names are the same if they'd be the same as teams' names: case doesn't count, nor
+  how an accent was typed.
+- A series that has begun counts as a match that's left, and either team can still win it.
+- `standings` reports that there are no sheets, and `sheet` an unknown name, before missing points.
 - Each printed number is rounded by itself, so a rounded column may not add up to its exact total.
   Only what's impossible is shown as 0%, and only what's certain as 100%.
 - Entering the same game twice in a series counts as two games, so `result` prints the score
