@@ -306,8 +306,52 @@ test "a team whose name starts with [ is told that it needs a seed" with scenari
   with_tool(
     () => expect_mistake(
       "[bracket]\n[IT] Owls\n[HR] Foxes\n[chances]\nvs, [HR] Foxes\n[IT] Owls, 60%\n",
-      "line 2: the sections are [bracket], [rounds], [chances] and [results], "
+      "line 2: the sections are [bracket], [rounds], [chances], [results] and [sheets], "
         + `and a team whose name starts with "[" needs a seed`,
     )
   )
+}
+
+const four_teams = """
+  [bracket]
+  Owls, 1
+  Moles, 4
+  Foxes, 2
+  Hares, 3
+  [rounds]
+  Semifinal, points 1
+  Final, points 2, upset 3
+  [chances]
+  vs, Moles, Foxes, Hares
+  Owls, 100%, 50%, 75%
+  Moles, -, 25%, 50%
+  Foxes, -, -, 50%
+  [sheets]
+  Ann, Owls, Foxes, Owls
+
+  """
+
+test "a mistake in a sheet stops every command" with scenarios {
+  with_tool(() => {
+    expect_mistake(
+      "{four_teams}Bob, Owls, Foxes, Hares\n",
+      `line 16: Bob's pick in Final has to be Owls or Foxes, not "Hares"`,
+    )
+    expect_mistake(
+      "{four_teams}#1 Fan, Owls, Hares, Hares\n",
+      `line 16: an entrant's name can't start with "#", and a space after the "#" makes it a comment`,
+    )
+  })
+}
+
+test "sound sheets change no other command's answer, and a result goes below them" with scenarios {
+  sheets = "[sheets]\nAnn, Foxes, Owls\nBob, Hares, Hares\n"
+  with_tool(() => {
+    write_file("with", trio + sheets)
+    for command in ["odds _", "result _ Hares Foxes", "meetings _", "picks _"] {
+      expect run_command(command.replace("_", "with")) == run_command(command.replace("_", "trio"))
+    }
+
+    expect read_file("with") == "{trio}{sheets}\n[results]\nHares, beat, Foxes\n"
+  })
 }

@@ -18,6 +18,13 @@ pub const nobody = -1
 // The team that comes out of each node, and the chance of all that, out of `certain`.
 pub data Outcome { winners: [Int; 16], weight: Int }
 
+// The winner of each match, round by round, as on an entrant's sheet.
+pub fn Outcome.picks(self) -> List<Int> {
+  [4, 5, 6, 7, 2, 3, 1]
+    .filter(node => @winners[2 * node] != nobody and @winners[2 * node + 1] != nobody)
+    .map(node => @winners[node])
+}
+
 pub type Model {
   sample: Sample,
   games_won: [Int; 16] = [0; 16],  // by the team that came out of each node, in its next match

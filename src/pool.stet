@@ -2,6 +2,7 @@
 import ./bracket {
   Bracket, Extent, Refusal, Result, Standing, Team, are_playing, is_unplayed, keeps_slots, played,
 }
+import ./entries { Entry }
 import ./estimates { Estimates }
 import ./rounds { Rules }
 import ./sections { Mistake, Row, Section }
@@ -12,6 +13,7 @@ pub type Pool {
   pub readonly rounds: List<Rules>,
   pub readonly estimates: Estimates,
   pub readonly bracket: Bracket,
+  pub readonly entries: List<Entry>,
   ends_in_results: Bool,
 }
   // The bracket has just the teams that were read, each in its slot, whatever results are entered.
@@ -81,12 +83,14 @@ pub fn parse(text: Str) -> Pool {
   rules = rounds.read(file.rows_of(:rounds), entered)
   chances = estimates.read(chance_rows, entered)
   drawn = draw(entered, rules) else panic("there are at least two teams")
+  sheets = entries.read(file.rows_of(:sheets), entered, rules, drawn)
 
   var pool = Pool {
     teams: entered,
     rounds: rules,
     estimates: chances,
     bracket: drawn,
+    entries: sheets,
     ends_in_results: file.last == :results,
   }
 

@@ -7,6 +7,7 @@ import ./forecast { Forecast }
 import ./fraction { Fraction }
 import ./odds { weight_of }
 import ./pool { Pool }
+import ./sheet
 
 pub type Style = rounded | exact
 
@@ -132,7 +133,7 @@ pub fn picks(pool: Pool, style: Style) -> Text {
   best = Advice(pool)
 
   var rows: List<List<Text>> = [["Round", "Pick", "Over", "Chance", "Points"]]
-  for pick in best.sheet.picks.sorted_by(pick => pick.round) {
+  for pick in sheet.by_round(best.sheet.picks) {
     prospect = best.prospect(pick)
     rows.push([
       pool.rounds[pick.round].name,

@@ -1,7 +1,7 @@
 // Splits a pool's file into sections, rows and cells.
 import unicode
 
-pub type Section = bracket | rounds | chances | results
+pub type Section = bracket | rounds | chances | results | sheets
 
 // A row has at least one cell, and its last cell isn't blank.
 pub data Row { section: Section, line: Size, cells: List<Text> } where cells.size > 0
@@ -30,11 +30,13 @@ pub fn split(text: Str) -> Sections {
     if cells.is_empty() { continue }
 
     if cells[0].strip_prefix("#") is some(comment) {
-      // Otherwise a team that's written as "#1 Duke" would silently be left out.
-      if found.last == :bracket and comment.get(0) is some(first) and first.is_digit() {
+      // Otherwise a team or an entrant that's written as "#1 Duke" would silently be left out.
+      if found.last is :bracket | :sheets and comment.get(0) is some(first) and first.is_digit() {
+        whose = if found.last == :bracket { "a team's" } else { "an entrant's" }
         fail Mistake {
           line,
-          message: `a team's name can't start with "#", and a space after the "#" makes it a comment`,
+          message: whose
+            + ` name can't start with "#", and a space after the "#" makes it a comment`,
         }
       }
 
@@ -68,7 +70,7 @@ fn heading(cell: Str) -> Section? {
 }
 
 fn unknown_heading(section: Section?) -> Text {
-  listed = "the sections are [bracket], [rounds], [chances] and [results]"
+  listed = "the sections are [bracket], [rounds], [chances], [results] and [sheets]"
   if section != :bracket { return listed }
   "{listed}, and a team whose name starts with \"[\" needs a seed"
 }

@@ -47,22 +47,26 @@ fn Meant.written(self) -> Text {
   "{sim.one_of(indents)}{sim.one_of(forms)}{sim.one_of(endings)}"
 }
 
-test "each team in [bracket] is kept, or else refused at its line" (lines: List<Meant>) {
+test "each team in [bracket] and each entrant in [sheets] is kept, or else refused at its line" (
+  lines: List<Meant>,
+) {
   var text = "[bracket]\n", section = Section.bracket
-  var kept = List<Size>(), refused = List<Size>()
+  var kept = List<Size>(), refused = List<(Size, Text)>()
   for at, meant in lines {
     text += meant.written()
     match meant {
       :heading(next) => section = next
       :team(_) => kept.push(at + 2)
-      :ranked_team(_) if section == :bracket => refused.push(at + 2)
+      :ranked_team(_) if section == :bracket => refused.push((at + 2, "a team's"))
+      :ranked_team(_) if section == :sheets => refused.push((at + 2, "an entrant's"))
       else => {}
     }
   }
 
   found = split(text) catch mistake {
-    expect refused.first() is some(line) and mistake.line == line
-    expect mistake.message.starts_with(`a team's name can't start with "#"`)
+    expect refused.first() is some((line, whose))
+      and mistake.line == line
+      and mistake.message.starts_with(whose + ` name can't start with "#"`)
     return
   }
 
@@ -72,7 +76,7 @@ test "each team in [bracket] is kept, or else refused at its line" (lines: List<
 
 test "an unknown heading gets the advice of a seed just in [bracket], where that mends it" {
   name = "[" + each("", "]", "IT", "IT]", "IT] Owls", "rounds] Owls", "round]")
-  listed = "the sections are [bracket], [rounds], [chances] and [results]"
+  listed = "the sections are [bracket], [rounds], [chances], [results] and [sheets]"
   advice = `, and a team whose name starts with "[" needs a seed`
   expect split(name) fails Mistake { line: 1, message } and message == listed
 

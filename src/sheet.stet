@@ -12,6 +12,9 @@ pub data Pick { round: Round, winner: Team, loser: Team }
 // score is out of the stakes' `whole`.
 pub data Sheet { champion: Team, picks: List<Pick>, score: Nat }
 
+// The order in which picks are printed and typed: round by round, and from the top down in each.
+pub fn by_round(picks: [Pick]) -> List<Pick> { picks.sorted_by(pick => pick.round) }
+
 // The picks name a winner for each match, between the teams that they send there.
 pub spec fn fills(bracket: Bracket, picks: [Pick], champion: Team) -> Bool {
   claim if result {

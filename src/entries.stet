@@ -1,0 +1,71 @@
+// Reads the [sheets] section: each entrant's name and picks.
+import unicode
+import ./bracket { Bracket, Round, Team }
+import ./rounds { Rules }
+import ./sections { Row }
+import ./sheet { Pick }
+import ./teams { Teams }
+
+// An entrant's sheet. Its picks are in the same order as a `Sheet`'s.
+pub data Entry { name: Text, champion: Team, picks: List<Pick> }
+
+pub fn read(rows: [Row], teams: Teams, rules: [Rules], bracket: Bracket) -> List<Entry> {
+  var entries = List<Entry>(), names = Set<Text>()
+  for row in rows {
+    name = row.cells[0]
+    if name.is_empty() { fail row.mistake("a sheet starts with its entrant's name") }
+    if name.chars.any(letter => letter.is_unsafe_to_print()) {
+      fail row.mistake("an entrant's name can't hold a control character")
+    }
+
+    if not names.add(unicode.name_key(name)) { fail row.mistake("{name} is in [sheets] twice") }
+    entries.push(read_entry(row, teams, rules, bracket))
+  }
+
+  entries
+}
+
+fn read_entry(row: Row, teams: Teams, rules: [Rules], bracket: Bracket) -> Entry {
+  name = row.cells[0]
+  cells = row.cells[1..]
+  needed = teams.count() - 1
+  if cells.size != needed {
+    wanted = needed.with_noun("pick", "picks")
+    fail row.mistake("a sheet needs {wanted}, one for each match, but {name}'s has {cells.size}")
+  }
+
+  named = cells.map(cell => teams.find(cell))
+  var next = List.filled_by(rules.size, round => matches_before(bracket, round))
+  (champion, picks) = fill(bracket, named, edit next)
+
+  for at, pick in sheet.by_round(picks) {
+    if named[at] != pick.winner {
+      upper = teams.name(min(pick.winner, pick.loser))
+      lower = teams.name(max(pick.winner, pick.loser))
+      round = rules[pick.round].name
+      fail row.mistake("{name}'s pick in {round} has to be {upper} or {lower}, not \"{cells[at]}\"")
+    }
+  }
+
+  Entry { name, champion, picks }
+}
+
+fn matches_before(part: Bracket, round: Round) -> Size {
+  :winner_of(decider) = part else return 0
+  earlier = matches_before(decider.upper, round) + matches_before(decider.lower, round)
+  if decider.round < round { earlier + 1 } else { earlier }
+}
+
+// Returns the team that a line sends through this part of the bracket, and its picks on the way.
+// `next` has the place in `named` of each round's next pick. If that's neither of a match's teams,
+// the upper one goes through, so the caller has to compare the picks with the line.
+fn fill(part: Bracket, named: [Team?], edit next: List<Size>) -> (Team, List<Pick>) {
+  :winner_of(decider) = part else return (part.first(), [])
+  (above, upper_picks) = fill(decider.upper, named, edit next)
+  (below, lower_picks) = fill(decider.lower, named, edit next)
+
+  round = decider.round
+  (winner, loser) = if named[next[round]] == below { (below, above) } else { (above, below) }
+  next[round] += 1
+  (winner, upper_picks + lower_picks + [Pick { round, winner, loser }])
+}
