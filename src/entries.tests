@@ -1,5 +1,7 @@
+import ./advice { Advice }
 import ./model { Model, Sample }
 import ./pool
+import ./report
 
 const six_teams = """
   [bracket]
@@ -92,4 +94,12 @@ test "a line is accepted just when the model has it as a way to fill in the brac
 
   expect is_sound
   expect sheet.by_round(parsed.entries[0].picks).map(pick => plain.teams()[pick.winner]) == winners
+}
+
+test "the line for the best sheet reads back as that sheet" (sample: Sample) {
+  text = Model(sample).text()
+  parsed = pool.parse(text)
+  best = Advice(parsed).sheet
+  expect pool.parse("{text}[sheets]\n{report.picks_line(parsed)}").entries
+    == [Entry { name: "Best", champion: best.champion, picks: best.picks }]
 }

@@ -17,14 +17,19 @@ data Options {
 type Command =
   | odds(file: cli.File)  // print each team's chance of reaching each round
   | meetings(file: cli.File)  // print who may meet whom, and how likely that is
-  | picks(file: cli.File)  // print the sheet with the highest expected score
+  | picks(file: cli.File, Layout)  // print the sheet with the highest expected score
   | result(file: cli.File, winner: Text, loser: Text, Entry)  // enter a game's result
+
+data Layout {
+  line: Bool,  // print it as a line for [sheets]
+}
 
 data Entry {
   series: Bool,  // the winner has won the whole series, whatever its score
 }
 
 Options is cli.Cli { command as "COMMAND" }
+Layout is cli.Cli
 Entry is cli.Cli
 
 type OutputLost { why: Text }
@@ -59,7 +64,8 @@ fn run(options: Options) {
   output = match options.command {
     :odds(file) => report.odds(load(file.path()), style)
     :meetings(file) => report.meetings(load(file.path()), style)
-    :picks(file) => report.picks(load(file.path()), style)
+    :picks(file, layout) if layout.line => report.picks_line(load(file.path()))
+    :picks(file, _) => report.picks(load(file.path()), style)
     :result(file, winner, loser, entry) => {
       entered = save_result(file.path(), winner, loser, if entry.series { :series } else { :game })
       io.write_stdout("{entered.summary}\n\n") catch e { fail cut_short(options.command, e) }

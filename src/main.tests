@@ -355,3 +355,26 @@ test "sound sheets change no other command's answer, and a result goes below the
     expect read_file("with") == "{trio}{sheets}\n[results]\nHares, beat, Foxes\n"
   })
 }
+
+const office_results_and_sheets = """
+
+  [results]
+  Otters, beat, Hares
+  Badgers, beat, Moles
+
+  [sheets]
+  Ann, Hares, Badgers, Owls, Foxes, Owls
+  Bob, otters, moles, otters, moles, otters
+  Cy Young, Otters, Badgers, Owls, Badgers, Badgers
+  Dee, Hares, Moles, Hares, Foxes, Hares
+  Eve, Otters, Badgers, Owls, Foxes, Owls
+
+  """
+
+test "the best sheet can be printed as a line for [sheets]" with scenarios {
+  with_tool(() => {
+    write_file("cup", concat([example, office_results_and_sheets]))
+    expect run_command("picks cup --line{each("", " --exact")}")
+      == printed(["Best, Otters, Badgers, Owls, Badgers, Owls"])
+  })
+}

@@ -148,3 +148,9 @@ pub fn picks(pool: Pool, style: Style) -> Text {
   champion = pool.teams.name(best.sheet.champion)
   "{listed}\nChampion: {champion}\nExpected score: {style.points(best.score())}\n"
 }
+
+// The best sheet, as a line for [sheets].
+pub fn picks_line(pool: Pool) -> Text {
+  winners = sheet.by_round(Advice(pool).sheet.picks).map(pick => pool.teams.name(pick.winner))
+  "Best, {winners.join(", ")}\n"
+}
