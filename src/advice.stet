@@ -1,9 +1,9 @@
-// What the picks command recommends for a pool: the best sheet, for that pool's own stakes.
+// The best sheet for a pool's own stakes, and what it or an entrant's sheet is expected to earn.
 part proofs/advice
 
 import ./bracket { can_win, height }
 import ./chances { gets_to }
-import ./fraction { Fraction }
+import ./fraction { Fraction, nat }
 import ./pool { Pool }
 import ./ratio { Ratio }
 import ./scoring { worth }
@@ -77,9 +77,20 @@ pub fn Advice.prospect(self, pick: Pick) -> Prospect {
   claim never panics
 
   proof sheet.losers_stay_out(@pool.bracket, @sheet.picks, @sheet.champion)
-  stake = @stakes.of(pick.round, pick.winner)
+  prospect_of(pick, @stakes)
+}
+
+// A pick that the results rule out has no chance and no points.
+pub fn prospect_of(pick: Pick, stakes: Stakes) -> Prospect {
+  stake = stakes.of(pick.round, pick.winner)
   Prospect {
-    chance: stake.chance else panic("the best sheet agrees with the results"),
-    points: Fraction { top: stake.points, bottom: @stakes.whole },
+    chance: stake.chance else Fraction(0),
+    points: Fraction { top: stake.points, bottom: stakes.whole },
   }
+}
+
+pub fn expectation_of(picks: [Pick], stakes: Stakes) -> Fraction {
+  var top = nat(0)
+  for pick in picks { top = top.add(stakes.of(pick.round, pick.winner).points) }
+  Fraction { top, bottom: stakes.whole }
 }

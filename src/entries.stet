@@ -9,6 +9,10 @@ import ./teams { Teams }
 // An entrant's sheet. Its picks are in the same order as a `Sheet`'s.
 pub data Entry { name: Text, champion: Team, picks: List<Pick> }
 
+pub fn Entry.is_called(self, name: Str) -> Bool {
+  unicode.name_key(@name) == unicode.name_key(name)
+}
+
 pub fn read(rows: [Row], teams: Teams, rules: [Rules], bracket: Bracket) -> List<Entry> {
   var entries = List<Entry>(), names = Set<Text>()
   for row in rows {

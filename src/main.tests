@@ -212,7 +212,13 @@ test "the exit code says whether a disk's failure may have left the result in" w
 // Every command refuses the file with this message, prints nothing else and leaves it as it was.
 fn expect_mistake(text: Str, message: Str) {
   write_file("bad", text)
-  for arguments in ["odds bad", "meetings bad", "picks bad", "result bad Owls Foxes"] {
+  for arguments in [
+    "odds bad",
+    "meetings bad",
+    "picks bad",
+    "sheet bad Ann",
+    "result bad Owls Foxes",
+  ] {
     expect run_command(arguments) == refused(1, message)
     expect read_file("bad") == text
   }
@@ -376,5 +382,61 @@ test "the best sheet can be printed as a line for [sheets]" with scenarios {
     write_file("cup", concat([example, office_results_and_sheets]))
     expect run_command("picks cup --line{each("", " --exact")}")
       == printed(["Best, Otters, Badgers, Owls, Badgers, Owls"])
+  })
+}
+
+// The example's cup, with its sheets, once Otters have won a game of their semifinal.
+fn with_office_cup(scene: fn()) {
+  with_tool(() => {
+    write_file("cup", concat([example, office_results_and_sheets]))
+    expect run_command("result cup Otters Owls") == printed([
+      "Semifinal: Otters beat Owls, which makes it 1-0.",
+      "",
+      "Team     Semifinal  Final  Title",
+      "Owls          100%  49.0%  31.3%",
+      "Foxes         100%  50.0%  29.5%",
+      "Badgers       100%  50.0%  25.2%",
+      "Otters        100%  51.0%  14.1%",
+      "Hares          out    out    out",
+      "Moles          out    out    out",
+    ])
+    before = read_file("cup")
+    scene()
+    expect read_file("cup") == before
+  })
+}
+
+test "an entrant's sheet is printed with the picks that can no longer be right" with scenarios {
+  with_office_cup(() => {
+    expect run_command("sheet cup BOB") == printed([
+      "Round         Pick    Over     Chance  Points",
+      "Quarterfinal  Otters  Hares      100%    2.00",
+      "Quarterfinal  Moles   Badgers      0%    0.00",
+      "Semifinal     Otters  Owls      51.0%    2.04",
+      "Semifinal     Moles   Foxes        0%    0.00",
+      "Final         Otters  Moles     14.1%    0.56",
+      "",
+      "Champion: Otters",
+      "Expected score: 4.60",
+    ])
+    expect run_command("sheet cup Owls")
+      == refused(1, `refused: [sheets] has no entrant called "Owls"`)
+  })
+}
+
+test "the best sheet looks the same when an entrant follows it" with scenarios {
+  options = each("", " --exact")
+  with_tool(() => {
+    write_file("cup", four_teams)
+    write_file("cup", four_teams + run_command("picks cup --line").stdout)
+    expect run_command("sheet cup best{options}") == run_command("picks cup{options}")
+  })
+}
+
+test "an entrant's sheet needs points for every round" with scenarios {
+  with_tool(() => {
+    write_file("cup", four_teams.replace("points 2, ", ""))
+    expect run_command("sheet cup Ann")
+      == refused(1, "the picks need points for Final, in [rounds]")
   })
 }

@@ -24,7 +24,7 @@ pub type Pool {
   // No series is longer than 99 games. All odds, and all that's saved, come from a Pool.
   claim every rules in @rounds { 2 * rules.wins_needed - 1 <= 99 }
 
-// A result that can't be entered.
+// A result that can't be entered, or a question that the pool has no answer to.
 pub data Refused { why: Text }
 
 // The middle cell of a line in [results].

@@ -1,13 +1,14 @@
 // The tables that the commands print.
 import unicode
-import ./advice { Advice }
+import ./advice { Advice, Prospect, expectation_of, prospect_of }
 import ./bracket { Team, has_lost }
 import ./chances { advances, gets_to }
 import ./forecast { Forecast }
 import ./fraction { Fraction }
 import ./odds { weight_of }
-import ./pool { Pool }
-import ./sheet
+import ./pool { Pool, Refused }
+import ./sheet { Pick }
+import ./stakes { Stakes }
 
 pub type Style = rounded | exact
 
@@ -128,13 +129,30 @@ pub fn meetings(pool: Pool, style: Style) -> Text {
   style.table(rows, text_columns: 3)
 }
 
-// The best sheet, with each pick's chance of being right and the points that it's expected to earn.
 pub fn picks(pool: Pool, style: Style) -> Text {
   best = Advice(pool)
+  lines = sheet.by_round(best.sheet.picks).map(pick => (pick, best.prospect(pick)))
+  sheet_table(pool, lines, best.sheet.champion, best.score(), style)
+}
 
+pub fn entrants_sheet(pool: Pool, name: Str, style: Style) -> Text {
+  entry = pool.entries.first_where(known => known.is_called(name))
+    else fail Refused { why: "[sheets] has no entrant called \"{name}\"" }
+  stakes = Stakes(pool)
+  lines = sheet.by_round(entry.picks).map(pick => (pick, prospect_of(pick, stakes)))
+  sheet_table(pool, lines, entry.champion, expectation_of(entry.picks, stakes), style)
+}
+
+// A sheet, with each pick's chance of being right and the points that it's expected to earn.
+fn sheet_table(
+  pool: Pool,
+  lines: [(Pick, Prospect)],
+  champion: Team,
+  score: Fraction,
+  style: Style,
+) -> Text {
   var rows: List<List<Text>> = [["Round", "Pick", "Over", "Chance", "Points"]]
-  for pick in sheet.by_round(best.sheet.picks) {
-    prospect = best.prospect(pick)
+  for (pick, prospect) in lines {
     rows.push([
       pool.rounds[pick.round].name,
       pool.teams.name(pick.winner),
@@ -145,8 +163,7 @@ pub fn picks(pool: Pool, style: Style) -> Text {
   }
 
   listed = style.table(rows, text_columns: 3)
-  champion = pool.teams.name(best.sheet.champion)
-  "{listed}\nChampion: {champion}\nExpected score: {style.points(best.score())}\n"
+  "{listed}\nChampion: {pool.teams.name(champion)}\nExpected score: {style.points(score)}\n"
 }
 
 // The best sheet, as a line for [sheets].
