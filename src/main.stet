@@ -18,6 +18,7 @@ type Command =
   | odds(file: cli.File)  // print each team's chance of reaching each round
   | meetings(file: cli.File)  // print who may meet whom, and how likely that is
   | picks(file: cli.File, Layout)  // print the sheet with the highest expected score
+  | standings(file: cli.File)  // print each entrant's points, and who can still win
   | sheet(file: cli.File, name: Text)  // print an entrant's sheet
   | result(file: cli.File, winner: Text, loser: Text, Entry)  // enter a game's result
 
@@ -67,6 +68,7 @@ fn run(options: Options) {
     :meetings(file) => report.meetings(load(file.path()), style)
     :picks(file, layout) if layout.line => report.picks_line(load(file.path()))
     :picks(file, _) => report.picks(load(file.path()), style)
+    :standings(file) => report.leaderboard(load(file.path()), style)
     :sheet(file, name) => report.entrants_sheet(load(file.path()), name, style)
     :result(file, winner, loser, entry) => {
       entered = save_result(file.path(), winner, loser, if entry.series { :series } else { :game })

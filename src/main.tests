@@ -216,6 +216,7 @@ fn expect_mistake(text: Str, message: Str) {
     "odds bad",
     "meetings bad",
     "picks bad",
+    "standings bad",
     "sheet bad Ann",
     "result bad Owls Foxes",
   ] {
@@ -433,10 +434,31 @@ test "the best sheet looks the same when an entrant follows it" with scenarios {
   })
 }
 
-test "an entrant's sheet needs points for every round" with scenarios {
+test "an entrant's sheet and the standings need points for every round" with scenarios {
   with_tool(() => {
     write_file("cup", four_teams.replace("points 2, ", ""))
-    expect run_command("sheet cup Ann")
+    expect run_command(each("sheet cup Ann", "standings cup"))
       == refused(1, "the picks need points for Final, in [rounds]")
+  })
+}
+
+test "the standings go by points, and then by the expected score" with scenarios {
+  with_office_cup(() => {
+    expect run_command("standings cup") == printed([
+      "Rank  Entrant   Champion  Points  Expected   Most",
+      "1     Cy Young  Badgers     3.00      6.24  11.50",
+      "1     Eve       Owls        3.00      6.23  11.00",
+      "3     Bob       Otters      2.00      4.60  10.00",
+      "4     Ann       Owls        1.00      4.23   9.00",
+      "5     Dee       Hares       0.00      1.00   2.00",
+    ])
+  })
+}
+
+test "the standings need a sheet" with scenarios {
+  with_tool(() => {
+    write_file("cup", each(trio, "{trio}[sheets]\n# Ann, Foxes, Owls", final_of("3")))
+    expect run_command("standings cup")
+      == refused(1, "refused: the file has no sheets, so add them under [sheets]")
   })
 }

@@ -157,3 +157,25 @@ pub fn Model.award(self, outcome: Outcome, node: Int) -> Int {
   stage = @sample.stages[round_of(node)]
   3 * stage.half_points + if gap > 0 { 6 * stage.upset + 2 * stage.per_seed * gap } else { 0 }
 }
+
+// The outcomes that agree with the results, even those that have no chance.
+pub fn Model.finishes(self) -> List<Outcome> {
+  @outcomes().filter(way => [1, 2, 3, 4, 5, 6, 7].all(node => {
+    @known(node) is none or @known(node) == way.winners[node]
+  }))
+}
+
+// A sheet's final score in this outcome, in sixths of a point.
+pub fn Model.score(self, sheet: Outcome, way: Outcome) -> Int {
+  [1, 2, 3, 4, 5, 6, 7]
+    .filter(node => sheet.winners[node] == way.winners[node])
+    .sum(node => @award(way, node))
+}
+
+// The same, for just the matches that are over.
+pub fn Model.points(self, sheet: Outcome) -> Int {
+  way = @finishes()[0]
+  [1, 2, 3, 4, 5, 6, 7]
+    .filter(node => @known(node) == sheet.winners[node])
+    .sum(node => @award(way, node))
+}

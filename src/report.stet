@@ -9,6 +9,7 @@ import ./odds { weight_of }
 import ./pool { Pool, Refused }
 import ./sheet { Pick }
 import ./stakes { Stakes }
+import ./standings
 
 pub type Style = rounded | exact
 
@@ -170,4 +171,28 @@ fn sheet_table(
 pub fn picks_line(pool: Pool) -> Text {
   winners = sheet.by_round(Advice(pool).sheet.picks).map(pick => pool.teams.name(pick.winner))
   "Best, {winners.join(", ")}\n"
+}
+
+pub fn leaderboard(pool: Pool, style: Style) -> Text {
+  if pool.entries.is_empty() {
+    fail Refused { why: "the file has no sheets, so add them under [sheets]" }
+  }
+
+  lines = standings.lines(pool)
+  var rows: List<List<Text>> = [["Rank", "Entrant", "Champion", "Points", "Expected", "Most"]]
+  var rank = 1
+  for at, line in lines {
+    if at > 0 and line.points.compare(lines[at - 1].points) != 0 { rank = at + 1 }
+    entry = pool.entries[line.entrant]
+    rows.push([
+      "{rank}",
+      entry.name,
+      pool.teams.name(entry.champion),
+      style.points(line.points),
+      style.points(line.expected),
+      style.points(line.most),
+    ])
+  }
+
+  style.table(rows, text_columns: 3)
 }

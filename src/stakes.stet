@@ -20,12 +20,22 @@ pub data Stake {
   chance: Fraction? = none,  // of being right, or none if the results rule that out
 }
 
-pub data Stakes { by_round: List<List<Stake>>, whole: Nat }
+pub data Stakes {
+  by_round: List<List<Stake>>,
+  whole: Nat,
+  prizes: List<Prizes>,  // by round
+  parts: Nat,            // in a point
+}
 
 pub fn Stakes.of(self, round: Round, team: Team) -> read Stake { @by_round[round][team] }
 
+// What a right pick earns, out of `parts`.
+pub fn Stakes.award(self, pool: Pool, round: Round, winner: Team, loser: Team) -> Nat {
+  @prizes[round].award(seed_gap(pool, winner, loser))
+}
+
 // A round's points and bonuses, as whole numbers of a part of a point that all rounds share.
-data Prizes { points: Nat, upset: Nat, per_seed: Nat, parts: ProofOnly<Nat> }
+pub type Prizes { points: Nat, upset: Nat, per_seed: Nat, parts: ProofOnly<Nat> }
 
 // A pick that the results rule out is worth nothing. Any other has its chance and its points.
 pub spec fn Stake.is_for(self, pool: Pool, round: Round, team: Team, whole: Int) -> Bool {
@@ -86,7 +96,7 @@ pub fn Stakes.new(pool: Pool) -> Stakes {
     }
   }
 
-  Stakes { by_round, whole: outlook.title.whole.mul(parts) }
+  Stakes { by_round, whole: outlook.title.whole.mul(parts), prizes, parts }
 }
 
 fn stake_for(

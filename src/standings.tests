@@ -1,0 +1,67 @@
+import ./model { Model, Outcome, Sample, certain }
+
+// Each number chooses one of the model's ways to fill in the bracket.
+type Choices = List<u8> where 1 <= it.size <= 6
+
+fn sheets_for(plain: Model, choices: Choices) -> List<Outcome> {
+  outcomes = plain.outcomes()
+  choices.map(choice => outcomes[Int(choice) % outcomes.size])
+}
+
+fn lines_for(plain: Model, sheets: [Outcome]) -> List<Line> {
+  var text = "{plain.text()}[sheets]\n"
+  for at, filled in sheets {
+    text += "E{at}, {filled.picks().map(slot => "T{slot}").join(", ")}\n"
+  }
+
+  lines(pool.parse(text))
+}
+
+fn is_same(found: Fraction, top: Int, bottom: Int) -> Bool {
+  found.compare(Fraction(top, bottom)) == 0
+}
+
+test "Points, Expected, Most and the order agree with the model" (
+  sample: Sample,
+  choices: Choices,
+) {
+  plain = Model(sample)
+  ways = plain.finishes()
+  sheets = sheets_for(plain, choices)
+  found = lines_for(plain, sheets)
+
+  var keys = List<(Int, Int, Int)>()
+  for line in found {
+    filled = sheets[line.entrant]
+    points = plain.points(filled)
+    expected = ways.sum(way => way.weight * plain.score(filled, way))
+    finals = ways.map(way => plain.score(filled, way))
+    expect is_same(line.points, points, 6) and finals.all(final => final >= points)
+    expect is_same(line.expected, expected, 6 * certain)
+    expect finals.max() is some(most) and is_same(line.most, most, 6)
+    keys.push((-points, -expected, line.entrant))
+  }
+
+  expect keys.is_sorted()
+  expect found.map(line => line.entrant).sorted() == List.filled_by(sheets.size, at => at)
+}
+
+test "Most may need a pick to go wrong, so that another earns its bonus" {
+  parsed = pool.parse("""
+    [bracket]
+    a, 2
+    bye
+    b, 3
+    c, 1
+    [rounds]
+    Semifinal, points 1
+    Final, points 1, upset 5
+    [chances]
+    , b, c
+    a, 1, 1
+    b, -, 1
+    [sheets]
+    Ann, b, a
+    """)
+  expect lines(parsed)[0].most.exact() == "6"
+}
