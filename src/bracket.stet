@@ -341,3 +341,40 @@ pub fn Bracket.record(edit self, real: Result) -> Standing {
   if winner_needs > 0 { needs = winner_needs } else { decider.winner = real.winner }
   Standing { round: decider.round, winner_needs, loser_needs }
 }
+
+pub fn Bracket.matches_left(self) -> Size {
+  :winner_of(decider) = self else return 0
+  if decider.winner is not none { return 0 }
+  decider.upper.matches_left() + decider.lower.matches_left() + 1
+}
+
+// A match that both teams have reached, and that isn't over.
+pub data Fixture {
+  round: Round,
+  above: Team,
+  below: Team,
+  upper_needs: WinsNeeded,
+  lower_needs: WinsNeeded,
+}
+
+// The result that ends the match.
+pub fn Fixture.result(self, upper_wins: Bool) -> Result {
+  (winner, loser) = if upper_wins { (@above, @below) } else { (@below, @above) }
+  Result { winner, loser, extent: :series }
+}
+
+// The topmost match that can be played now, or none if they're all over.
+pub fn Bracket.next_fixture(self) -> Fixture? {
+  :winner_of(decider) = self else return none
+  if decider.winner is not none { return none }
+
+  above = decider.upper.winner() else return decider.upper.next_fixture()
+  below = decider.lower.winner() else return decider.lower.next_fixture()
+  Fixture {
+    round: decider.round,
+    above,
+    below,
+    upper_needs: decider.upper_needs,
+    lower_needs: decider.lower_needs,
+  }
+}

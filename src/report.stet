@@ -180,19 +180,32 @@ pub fn leaderboard(pool: Pool, style: Style) -> Text {
 
   lines = standings.lines(pool)
   var rows: List<List<Text>> = [["Rank", "Entrant", "Champion", "Points", "Expected", "Most"]]
+  has_win = lines[0].win is not :not_shown
+  if has_win { rows[0].push("Win") }
+
   var rank = 1
   for at, line in lines {
     if at > 0 and line.points.compare(lines[at - 1].points) != 0 { rank = at + 1 }
     entry = pool.entries[line.entrant]
-    rows.push([
+    var row: List<Text> = [
       "{rank}",
       entry.name,
       pool.teams.name(entry.champion),
       style.points(line.points),
       style.points(line.expected),
       style.points(line.most),
-    ])
+    ]
+
+    match line.win {
+      :not_shown => {}
+      :out => row.push("out")
+      :chance(chance) => row.push(style.chance(chance))
+    }
+
+    rows.push(row)
   }
 
-  style.table(rows, text_columns: 3)
+  listed = style.table(rows, text_columns: 3)
+  if has_win { return listed }
+  "{listed}\nWin is shown once at most {standings.max_matches_left} matches are left.\n"
 }

@@ -3,15 +3,30 @@ import ./advice { expectation_of }
 import ./card { Card }
 import ./fraction { Fraction }
 import ./pool { Pool }
+import ./race
 import ./stakes { Stakes }
 
+// With more matches left than this, there are too many ways of finishing to try them all.
+pub const max_matches_left = 15
+
+pub type Win = not_shown | out | chance(Fraction)
+
 // `entrant` is a place in the pool's entries.
-pub data Line { entrant: Size, points: Fraction, expected: Fraction, most: Fraction }
+pub data Line { entrant: Size, points: Fraction, expected: Fraction, most: Fraction, win: Win }
 
 // Returns a line for each entrant, with the leader first.
 pub fn lines(pool: Pool) -> List<Line> {
+  require pool.entries.size > 0
+
   stakes = Stakes(pool)
   cards = pool.entries.map(entry => Card(entry.picks))
+  wins: List<Win> = if pool.bracket.matches_left() > max_matches_left {
+    List.filled(cards.size, Win.not_shown)
+  } else {
+    race.chances(pool, stakes, cards)
+      .map(won => if won is some(share) { Win.chance(share) } else { Win.out })
+  }
+
   var found = List.filled_by(cards.size, entrant => Line {
     entrant,
     points: Fraction {
@@ -20,6 +35,7 @@ pub fn lines(pool: Pool) -> List<Line> {
     },
     expected: expectation_of(pool.entries[entrant].picks, stakes),
     most: Fraction { top: cards[entrant].most(pool, stakes), bottom: stakes.parts },
+    win: wins[entrant],
   })
 
   found.sort_with(is_ahead)

@@ -46,6 +46,32 @@ test "Points, Expected, Most and the order agree with the model" (
   expect found.map(line => line.entrant).sorted() == List.filled_by(sheets.size, at => at)
 }
 
+test "Win agrees with the model, and adds up to one" (sample: Sample, choices: Choices) {
+  plain = Model(sample)
+  sheets = sheets_for(plain, choices)
+
+  // Sixty can be shared by any number of entrants up to six.
+  var sixtieths = List<Int?>.filled(sheets.size, none)
+  for way in plain.finishes() {
+    scores = sheets.map(filled => plain.score(filled, way))
+    tied = scores.count(score => score == scores.max())
+    for entrant, score in scores {
+      if score == scores.max() {
+        sixtieths[entrant] = (sixtieths[entrant] else 0) + 60 * way.weight / tied
+      }
+    }
+  }
+
+  expect sixtieths.sum(won => won else 0) == 60 * certain
+  for line in lines_for(plain, sheets) {
+    if sixtieths[line.entrant] is some(won) {
+      expect line.win is :chance(chance) and is_same(chance, won, 60 * certain)
+    } else {
+      expect line.win is :out
+    }
+  }
+}
+
 test "Most may need a pick to go wrong, so that another earns its bonus" {
   parsed = pool.parse("""
     [bracket]
