@@ -13,6 +13,7 @@ from functools import cache
 from math import floor
 
 POOLS = 120
+MOST_MATCHES_TRIED = 7  # The standings are checked against every way of finishing.
 
 
 @cache
@@ -58,6 +59,7 @@ class Pool:
         self.prizes = [random.choices(amounts, k=3) for _ in range(self.rounds)]
         self.won = {}  # games, by round and team
         self.lost_in = {}  # the round, by team
+        self.sheets = {}  # by entrant
 
         self.game, cells = {}, {}
         for pair in ((a, b) for a in self.teams for b in self.teams if a < b):
@@ -173,6 +175,80 @@ class Pool:
         rows.append([f"Expected score: {show_points(score)}"])
         return rows
 
+    def fill_in(self, choices):
+        """Lists ways to fill in the bracket, each as (round, winner, loser) for every match."""
+        ways = [({team: team for team in self.teams}, [])]
+        for r in range(self.rounds):
+            for group in range(0, 2 ** (self.rounds - r), 2):
+                later = []
+                for sent, picks in ways:
+                    pair = [sent[at] for at in (group, group + 1) if at in sent]
+                    rest = {at: team for at, team in sent.items() if at >> 1 != group >> 1}
+                    if len(pair) < 2:
+                        later.append((rest | {group // 2: team for team in pair}, picks))
+                        continue
+                    for winner, loser in choices(r, [pair, pair[::-1]]):
+                        later.append((rest | {group // 2: winner}, picks + [(r, winner, loser)]))
+                ways = later
+        return [picks for _, picks in ways]
+
+    def add_sheets(self):
+        """Returns their section of the file. Some entrants have the same picks."""
+        drawn = [self.fill_in(lambda _, both: [random.choice(both)])[0] for _ in range(6)]
+        self.sheets = {f"Fan {n}": random.choice(drawn) for n in range(random.randint(1, 8))}
+        return "[sheets]\n" + "".join(
+            ", ".join([name] + [self.name[team] for _, team, _ in picks]) + "\n"
+            for name, picks in self.sheets.items()
+        )
+
+    def sheet(self, name, show, show_points):
+        picks = self.sheets[name]
+        rows = [["Round", "Pick", "Over", "Chance", "Points"]]
+        for r, team, rival in picks:
+            numbers = [show(self.reach[r + 1][team]), show_points(self.worth[r][team])]
+            rows.append([f"R{r}", self.name[team], self.name[rival], *numbers])
+        rows.append([f"Champion: {self.name[picks[-1][1]]}"])
+        rows.append([f"Expected score: {show_points(sum(self.worth[r][t] for r, t, _ in picks))}"])
+        return rows
+
+    def matches_left(self):
+        return len(self.teams) - 1 - len(self.lost_in)
+
+    def score(self, picks, results):
+        picked, score = {(r, team) for r, team, _ in picks}, Fraction(0)
+        for r, winner, loser in results:
+            if (r, winner) in picked:
+                points, upset, per_seed = self.prizes[r]
+                gap = self.seed[winner] - self.seed[loser]
+                score += points + (upset + per_seed * gap if gap > 0 else 0)
+        return score
+
+    def standings(self, show, show_points):
+        ways = self.fill_in(lambda r, both: [(a, b) for a, b in both if self.lost_in.get(a) != r])
+        expected, most, win = (dict.fromkeys(self.sheets, 0), dict.fromkeys(self.sheets, 0), {})
+        for way in ways:
+            chance = Fraction(1)
+            for r, winner, loser in way:
+                left = [self.needs[r] - self.won.get((r, t), 0) for t in (winner, loser)]
+                chance *= series(self.game[winner, loser], *left)
+            scores = {name: self.score(picks, way) for name, picks in self.sheets.items()}
+            first = [name for name in scores if scores[name] == max(scores.values())]
+            for name in scores:
+                expected[name] += chance * scores[name]
+                most[name] = max(most[name], scores[name])
+            for name in first:
+                win[name] = win.get(name, 0) + chance / len(first)
+
+        over = [(r, winner, loser) for r, winner, loser in ways[0] if loser in self.lost_in]
+        points = {name: self.score(picks, over) for name, picks in self.sheets.items()}
+        rows = [["Rank", "Entrant", "Champion", "Points", "Expected", "Most", "Win"]]
+        for name in sorted(self.sheets, key=lambda name: (-points[name], -expected[name])):
+            rank = 1 + sum(other > points[name] for other in points.values())
+            numbers = [show_points(column[name]) for column in (points, expected, most)]
+            numbers.append(show(win[name]) if name in win else "out")
+            rows.append([str(rank), name, self.name[self.sheets[name][-1][1]], *numbers])
+        return rows
+
 
 def expect(arguments, rows, exit_code=0):
     command, *rest = arguments
@@ -201,6 +277,11 @@ def check_tables(pool):
         expect(["odds", *options], pool.odds(show))
         expect(["meetings", *options], pool.meetings(show))
         expect(["picks", *options], pool.picks(show, show_points))
+        if pool.sheets:
+            name = random.choice(list(pool.sheets))
+            expect(["sheet", name.upper(), *options], pool.sheet(name, show, show_points))
+            if pool.matches_left() <= MOST_MATCHES_TRIED:
+                expect(["standings", *options], pool.standings(show, show_points))
 
 
 def check_refusal(pool):
@@ -242,4 +323,13 @@ for seed in range(POOLS):
     for _ in range(3):
         play_some(pool)
         check_refusal(pool)
+        check_tables(pool)
+
+    # The same pool again, from the start and with sheets.
+    random.seed(seed)
+    pool = Pool()
+    write(pool.text + pool.add_sheets())
+    check_tables(pool)
+    while pool.playing():
+        play_some(pool)
         check_tables(pool)
