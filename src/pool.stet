@@ -6,6 +6,7 @@ import ./entries { Entry }
 import ./estimates { Estimates }
 import ./rounds { Rules }
 import ./sections { Mistake, Row, Section }
+import ./sheet { fills }
 import ./teams { Teams }
 
 pub type Pool {
@@ -20,6 +21,9 @@ pub type Pool {
   claim @bracket.first() == 0 and @bracket.end() == @teams.count()
   claim keeps_slots(@bracket, @teams.slots)
   claim @bracket.ends_before(@rounds.size)
+
+  // Each entrant has a pick for each match, between the teams that their sheet sent there.
+  claim every entry in @entries { fills(@bracket, entry.picks, entry.champion) }
 
   // No series is longer than 99 games. All odds, and all that's saved, come from a Pool.
   claim every rules in @rounds { 2 * rules.wins_needed - 1 <= 99 }
@@ -63,6 +67,7 @@ pub fn parse(text: Str) -> Pool {
     sections.split(text) returns file
       and result.teams.are_listed_in(file.rows_of(:bracket))
       and result.estimates.follow(result.teams, file.rows_of(:chances))
+      and entries.are_listed_in(result.entries, file.rows_of(:sheets), result.teams)
   }
 
   // The bracket is the draw, with just the file's results. Each was between teams that were
@@ -141,6 +146,7 @@ pub fn enter(text: Str, winner: Str, loser: Str, extent: Extent) -> Entered {
       and identical(result.pool.teams, before.teams)
       and result.pool.rounds == before.rounds
       and result.pool.estimates == before.estimates
+      and result.pool.entries == before.entries
   }
 
   // All that's added is that result's line, below a heading if it needs one.
@@ -213,6 +219,10 @@ fn Pool.result_of(self, winner: Str, loser: Str, extent: Extent) -> Result {
 }
 
 fn Pool.record(edit self, real: Result) -> Standing {
+  prove every entry in @entries { fills(played(@bracket, real), entry.picks, entry.champion) } by {
+    sheet.results_keep_sheets(@bracket, real, entry.picks, entry.champion)
+  }
+
   @bracket.record(real) catch refusal { fail Refused { why: @explain(real, refusal) } }
 }
 

@@ -2,7 +2,7 @@
 part proofs/sheet
 
 import big { Nat }
-import ./bracket { Bracket, Match, Round, Team, can_win, has_lost, height }
+import ./bracket { Bracket, Match, Result, Round, Team, can_win, has_lost, height, played }
 import ./fraction { nat }
 import ./stakes { Stakes }
 

@@ -114,6 +114,23 @@ pub proof fn losers_stay_out(bracket: Bracket, picks: [Pick], champion: Team) {
   }
 }
 
+pub proof fn results_keep_sheets(bracket: Bracket, real: Result, picks: [Pick], champion: Team) {
+  require fills(bracket, picks, champion)
+  claim fills(played(bracket, real), picks, champion)
+
+  if bracket is :winner_of(decider) {
+    split = decider.upper.end() - decider.upper.first() - 1
+    last = picks[picks.size - 1]
+    results_keep_sheets(decider.upper, real, picks[..split], min(last.winner, last.loser))
+    results_keep_sheets(
+      decider.lower,
+      real,
+      picks[split..picks.size - 1],
+      max(last.winner, last.loser),
+    )
+  }
+}
+
 proof fn halves_follow_results(decider: Match, stakes: Stakes) {
   spec bracket = Bracket.winner_of(decider)
   claim if follow_results(bracket, stakes) {
