@@ -3,6 +3,7 @@ part proofs/advice
 
 import ./bracket { can_win, height }
 import ./chances { gets_to }
+import ./entries { Entry }
 import ./fraction { Fraction, nat }
 import ./pool { Pool }
 import ./ratio { Ratio }
@@ -77,11 +78,19 @@ pub fn Advice.prospect(self, pick: Pick) -> Prospect {
   claim never panics
 
   proof sheet.losers_stay_out(@pool.bracket, @sheet.picks, @sheet.champion)
-  prospect_of(pick, @stakes)
+  prospect_of(pick, @pool, @stakes)
 }
 
 // A pick that the results rule out has no chance and no points.
-pub fn prospect_of(pick: Pick, stakes: Stakes) -> Prospect {
+pub fn prospect_of(pick: Pick, pool: ProofOnly<Pool>, stakes: Stakes) -> Prospect {
+  proved require stakes.are_for(pool)
+  claim result.points.is_exactly(worth(pool, pick.round, pick.winner))
+  claim if can_win(pool.bracket, pick.round, pick.winner) {
+    result.chance.is_exactly(gets_to(pool.bracket, pool.estimates, pick.round + 1, pick.winner))
+  } else {
+    result.chance.top.value() == 0 and result.points.top.value() == 0
+  }
+
   stake = stakes.of(pick.round, pick.winner)
   Prospect {
     chance: stake.chance else Fraction(0),
@@ -89,8 +98,22 @@ pub fn prospect_of(pick: Pick, stakes: Stakes) -> Prospect {
   }
 }
 
-pub fn expectation_of(picks: [Pick], stakes: Stakes) -> Fraction {
+pub fn expectation_of(entry: Entry, pool: ProofOnly<Pool>, stakes: Stakes) -> Fraction {
+  proved require stakes.are_for(pool) and fills(pool.bracket, entry.picks, entry.champion)
+  claim result.is_exactly(expected_score(pool, entry.picks)) and result.bottom == stakes.whole
+
   var top = nat(0)
-  for pick in picks { top = top.add(stakes.of(pick.round, pick.winner).points) }
+  for at, pick in entry.picks {
+    invariant top.value() == score_of(entry.picks[..at], stakes)
+
+    top = top.add(stakes.of(pick.round, pick.winner).points)
+  }
+
+  proof score_is_expected(pool, stakes, Sheet {
+    champion: entry.champion,
+    picks: entry.picks,
+    score: top,
+  })
+
   Fraction { top, bottom: stakes.whole }
 }

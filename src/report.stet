@@ -140,8 +140,9 @@ pub fn entrants_sheet(pool: Pool, name: Str, style: Style) -> Text {
   entry = pool.entries.first_where(known => known.is_called(name))
     else fail Refused { why: "[sheets] has no entrant called \"{name}\"" }
   stakes = Stakes(pool)
-  lines = sheet.by_round(entry.picks).map(pick => (pick, prospect_of(pick, stakes)))
-  sheet_table(pool, lines, entry.champion, expectation_of(entry.picks, stakes), style)
+  scored: ProofOnly<Pool> = proof_only(pool)
+  lines = sheet.by_round(entry.picks).map(pick => (pick, prospect_of(pick, scored, stakes)))
+  sheet_table(pool, lines, entry.champion, expectation_of(entry, scored, stakes), style)
 }
 
 // A sheet, with each pick's chance of being right and the points that it's expected to earn.

@@ -27,13 +27,14 @@ pub fn lines(pool: Pool) -> List<Line> {
       .map(won => if won is some(share) { Win.chance(share) } else { Win.out })
   }
 
+  scored: ProofOnly<Pool> = proof_only(pool)
   var found = List.filled_by(cards.size, entrant => Line {
     entrant,
     points: Fraction {
       top: cards[entrant].points(pool.bracket, pool, stakes),
       bottom: stakes.parts,
     },
-    expected: expectation_of(pool.entries[entrant].picks, stakes),
+    expected: expectation_of(pool.entries[entrant], scored, stakes),
     most: Fraction { top: cards[entrant].most(pool, stakes), bottom: stakes.parts },
     win: wins[entrant],
   })
