@@ -342,6 +342,33 @@ pub fn Bracket.record(edit self, real: Result) -> Standing {
   Standing { round: decider.round, winner_needs, loser_needs }
 }
 
+// A way of finishing is the same bracket with every match over, and with each winner that's known
+// now. Chances don't come into it.
+pub spec fn is_finish_of(finish: Bracket, start: Bracket) -> Bool {
+  claim if result {
+    finish.first() == start.first() and finish.end() == start.end() and finish.winner() is not none
+  }
+
+  :winner_of(was) = start else return finish == start
+  :winner_of(now) = finish else return false
+  now.round == was.round
+    and now.winner is not none
+    and (was.winner is none or now.winner == was.winner)
+    and is_finish_of(now.upper, was.upper)
+    and is_finish_of(now.lower, was.lower)
+}
+
+// This match, once its halves have finished in these ways and the first one's team has won it.
+pub spec fn Match.won(self, half: Bracket, other: Bracket) -> Bracket {
+  if is_finish_of(half, @upper) and is_finish_of(other, @lower) {
+    :winner_of(Match { ..self, upper: half, lower: other, winner: half.winner() })
+  } else if is_finish_of(half, @lower) and is_finish_of(other, @upper) {
+    :winner_of(Match { ..self, upper: other, lower: half, winner: half.winner() })
+  } else {
+    :winner_of(self)
+  }
+}
+
 pub fn Bracket.matches_left(self) -> Size {
   :winner_of(decider) = self else return 0
   if decider.winner is not none { return 0 }

@@ -1,9 +1,10 @@
-// What a pick is expected to earn, in terms of the pool's rules and chances.stet alone. Only claims
-// use this. It shares no arithmetic with the code that it judges, so keep the two apart.
-import ./bracket { Round, Team, can_win, part_before, still_in }
+// What a pick earns or is expected to, in terms of the pool's rules and chances.stet alone. Only
+// claims use this. It shares no arithmetic with the code that it judges, so keep the two apart.
+import ./bracket { Bracket, Round, Team, can_win, part_before, still_in }
 import ./chances { meets_and_beats }
 import ./pool { Pool }
 import ./ratio { Ratio }
+import ./sheet { Pick }
 
 // For each rival, this is the chance of meeting and beating it, times what that would earn.
 pub spec fn worth(pool: Pool, round: Round, team: Team) -> Ratio {
@@ -28,4 +29,16 @@ pub spec fn award(pool: Pool, round: Round, winner: Team, loser: Team) -> Ratio 
   points
     .plus(rules.upset.value())
     .plus(rules.per_seed.value().times(Ratio.whole(winner_seed - loser_seed)))
+}
+
+// What a sheet has earned from the matches that are over. If all are, that's its final score.
+pub spec fn earned(pool: Pool, part: Bracket, picks: [Pick]) -> Ratio {
+  opaque
+
+  :winner_of(decider) = part else return Ratio.whole(0)
+  earlier = earned(pool, decider.upper, picks).plus(earned(pool, decider.lower, picks))
+  winner = decider.winner else return earlier
+  loser = decider.half_against(winner).winner() else never
+  is_right = picks.any(pick => pick.round == decider.round and pick.winner == winner)
+  if is_right { earlier.plus(award(pool, decider.round, winner, loser)) } else { earlier }
 }

@@ -31,6 +31,8 @@ pub fn Stakes.of(self, round: Round, team: Team) -> read Stake { @by_round[round
 
 // What a right pick earns, out of `parts`.
 pub fn Stakes.award(self, pool: Pool, round: Round, winner: Team, loser: Team) -> Nat {
+  claim result.value() == @award_top(pool, round, winner, loser)
+
   @prizes[round].award(seed_gap(pool, winner, loser))
 }
 
@@ -59,7 +61,7 @@ pub spec fn Stakes.are_for(self, pool: Pool) -> Bool {
 
 pub fn Stakes.new(pool: Pool) -> Stakes {
   claim succeeds == pool.rounds.all(rules => rules.points is not none)
-  claim if succeeds { result.are_for(pool) }
+  claim if succeeds { result.are_for(pool) and result.have_prizes_of(pool) }
 
   var parts = nat(1)
   for rules in pool.rounds {

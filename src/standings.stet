@@ -1,9 +1,15 @@
 // Where each entrant stands in the pool.
-import ./advice { expectation_of }
-import ./card { Card }
+part proofs/standings
+
+import ./advice { expectation_of, expected_score }
+import ./bracket { Bracket, is_finish_of }
+import ./card { Card, points_are_kept, total_is_earned }
 import ./fraction { Fraction }
 import ./pool { Pool }
 import ./race
+import ./ratio
+import ./scoring { earned }
+import ./sheet { Pick }
 import ./stakes { Stakes }
 
 // With more matches left than this, there are too many ways of finishing to try them all.
@@ -14,9 +20,38 @@ pub type Win = not_shown | out | chance(Fraction)
 // `entrant` is a place in the pool's entries.
 pub data Line { entrant: Size, points: Fraction, expected: Fraction, most: Fraction, win: Win }
 
+// No way of finishing leaves the entrant below Points or above Most, and some way reaches Most.
+spec fn Line.has_right_scores(self, pool: Pool) -> Bool {
+  opaque
+
+  entry = pool.entries.get(@entrant) else return false
+  @points.is_exactly(earned(pool, pool.bracket, entry.picks))
+    and @expected.is_exactly(expected_score(pool, entry.picks))
+    and (every finish: Bracket {
+      if is_finish_of(finish, pool.bracket) {
+        final = earned(pool, finish, entry.picks)
+        @points.value().is_at_most(final) and final.is_at_most(@most.value())
+      }
+    })
+    and any finish: Bracket {
+      is_finish_of(finish, pool.bracket) and @most.is_exactly(earned(pool, finish, entry.picks))
+    }
+}
+
 // Returns a line for each entrant, with the leader first.
 pub fn lines(pool: Pool) -> List<Line> {
   require pool.entries.size > 0
+  claim succeeds == pool.rounds.all(rules => rules.points is not none)
+
+  // Each entrant has one line, with their own scores.
+  claim if succeeds {
+    result.size == pool.entries.size
+      and every entrant in 0..result.size { result.count(line => line.entrant == entrant) == 1 }
+  }
+
+  claim if succeeds {
+    every line in result { line.has_right_scores(pool) }
+  }
 
   stakes = Stakes(pool)
   cards = pool.entries.map(entry => Card(entry.picks))
@@ -27,20 +62,30 @@ pub fn lines(pool: Pool) -> List<Line> {
       .map(won => if won is some(share) { Win.chance(share) } else { Win.out })
   }
 
-  scored: ProofOnly<Pool> = proof_only(pool)
-  var found = List.filled_by(cards.size, entrant => Line {
-    entrant,
-    points: Fraction {
-      top: cards[entrant].points(pool.bracket, pool, stakes),
-      bottom: stakes.parts,
-    },
-    expected: expectation_of(pool.entries[entrant], scored, stakes),
-    most: Fraction { top: cards[entrant].most(pool, stakes), bottom: stakes.parts },
-    win: wins[entrant],
+  var found = List.filled_by(cards.size, entrant => {
+    line_for(pool, stakes, entrant, cards[entrant], wins[entrant])
   })
 
   found.sort_with(is_ahead)
   found
+}
+
+fn line_for(pool: Pool, stakes: Stakes, entrant: Size, card: Card, win: Win) -> Line {
+  proved require stakes.are_for(pool) and stakes.have_prizes_of(pool)
+  proved require entrant < pool.entries.size and card.is_for(pool.entries[entrant].picks)
+  claim result.entrant == entrant and result.win == win and result.has_right_scores(pool)
+
+  entry = pool.entries[entrant]
+  line = Line {
+    entrant,
+    points: Fraction { top: card.points(pool.bracket, pool, stakes), bottom: stakes.parts },
+    expected: expectation_of(entry, proof_only(pool), stakes),
+    most: Fraction { top: card.most(pool, stakes), bottom: stakes.parts },
+    win,
+  }
+
+  proof finishes_are_between(line, card, entry.picks, pool, stakes)
+  line
 }
 
 // All lines have the same bottoms, which can be too long to multiply out for each comparison.

@@ -62,6 +62,33 @@ proof fn award_is_right(pool: Pool, prizes: Prizes, round: Round, winner: Team, 
   }
 }
 
+pub spec fn Stakes.have_prizes_of(self, pool: Pool) -> Bool {
+  opaque
+
+  claim if result { @parts.value() > 0 }
+
+  @parts.value() > 0
+    and @prizes.size == pool.rounds.size
+    and every round, prize in @prizes { prize.parts == @parts and prize.are_for(pool, round) }
+}
+
+pub spec fn Stakes.award_top(self, pool: Pool, round: Round, winner: Team, loser: Team) -> Int {
+  opaque
+
+  claim result >= 0
+
+  prizes = @prizes.get(round) else return 0
+  prizes.award_top(pool, winner, loser)
+}
+
+pub proof fn awards_are_right(pool: Pool, stakes: Stakes, round: Round, winner: Team, loser: Team) {
+  require stakes.have_prizes_of(pool), round < pool.rounds.size
+  claim award(pool, round, winner, loser)
+    .amounts_to(stakes.award_top(pool, round, winner, loser), stakes.parts.value())
+
+  award_is_right(pool, stakes.prizes[round], round, winner, loser)
+}
+
 proof fn points_are_right(
   pool: Pool,
   prizes: Prizes,
