@@ -370,9 +370,11 @@ pub spec fn Match.won(self, half: Bracket, other: Bracket) -> Bracket {
 }
 
 pub fn Bracket.matches_left(self) -> Size {
+  claim result == matches_in(self).count(listed => listed.winner is none)
+
   :winner_of(decider) = self else return 0
-  if decider.winner is not none { return 0 }
-  decider.upper.matches_left() + decider.lower.matches_left() + 1
+  earlier = decider.upper.matches_left() + decider.lower.matches_left()
+  if decider.winner is none { earlier + 1 } else { earlier }
 }
 
 // A match that both teams have reached, and that isn't over.
@@ -384,6 +386,12 @@ pub data Fixture {
   lower_needs: WinsNeeded,
 }
 
+pub spec fn Fixture.is_in(self, bracket: Bracket) -> Bool {
+  @above < @below
+    and are_playing(bracket, @above, @below)
+    and @round == meeting_round(bracket, @above, @below)
+}
+
 // The result that ends the match.
 pub fn Fixture.result(self, upper_wins: Bool) -> Result {
   (winner, loser) = if upper_wins { (@above, @below) } else { (@below, @above) }
@@ -392,6 +400,9 @@ pub fn Fixture.result(self, upper_wins: Bool) -> Result {
 
 // The topmost match that can be played now, or none if they're all over.
 pub fn Bracket.next_fixture(self) -> Fixture? {
+  claim (result is none) == (@winner() is not none)
+  claim if result is some(next) { next.is_in(self) }
+
   :winner_of(decider) = self else return none
   if decider.winner is not none { return none }
 

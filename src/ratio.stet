@@ -70,3 +70,8 @@ pub proof fn compare(a: Ratio, b: Ratio, a_top: Int, b_top: Int, bottom: Int) {
   require a.amounts_to(a_top, bottom), b.amounts_to(b_top, bottom), a_top <= b_top
   claim a.is_at_most(b)
 }
+
+pub proof fn order(a: Ratio, b: Ratio, a_top: Int, b_top: Int, bottom: Int) {
+  require a.amounts_to(a_top, bottom), b.amounts_to(b_top, bottom)
+  claim a.is_at_most(b) == (a_top <= b_top)
+}

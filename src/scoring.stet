@@ -1,6 +1,6 @@
 // What a pick earns or is expected to, in terms of the pool's rules and chances.stet alone. Only
 // claims use this. It shares no arithmetic with the code that it judges, so keep the two apart.
-import ./bracket { Bracket, Round, Team, can_win, part_before, still_in }
+import ./bracket { Bracket, Round, Team, can_win, is_finish_of, part_before, still_in }
 import ./chances { meets_and_beats }
 import ./pool { Pool }
 import ./ratio { Ratio }
@@ -41,4 +41,22 @@ pub spec fn earned(pool: Pool, part: Bracket, picks: [Pick]) -> Ratio {
   loser = decider.half_against(winner).winner() else never
   is_right = picks.any(pick => pick.round == decider.round and pick.winner == winner)
   if is_right { earlier.plus(award(pool, decider.round, winner, loser)) } else { earlier }
+}
+
+// Nobody has a higher final score than this entrant.
+pub spec fn is_first(pool: Pool, finish: Bracket, entrant: Int) -> Bool {
+  opaque
+
+  own = pool.entries.get(entrant) else return false
+  every other in pool.entries {
+    earned(pool, finish, other.picks).is_at_most(earned(pool, finish, own.picks))
+  }
+}
+
+pub spec fn can_be_first(pool: Pool, entrant: Int) -> Bool {
+  opaque
+
+  any finish: Bracket {
+    is_finish_of(finish, pool.bracket) and is_first(pool, finish, entrant)
+  }
 }

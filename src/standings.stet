@@ -8,7 +8,7 @@ import ./fraction { Fraction }
 import ./pool { Pool }
 import ./race
 import ./ratio
-import ./scoring { earned }
+import ./scoring { can_be_first, earned, is_first }
 import ./sheet { Pick }
 import ./stakes { Stakes }
 
@@ -38,6 +38,12 @@ spec fn Line.has_right_scores(self, pool: Pool) -> Bool {
     }
 }
 
+// An entrant is out just when no way of finishing leaves them first.
+spec fn Win.is_for(self, pool: Pool, entrant: Int) -> Bool {
+  if pool.bracket.matches_left() > 15 { return self is :not_shown }
+  if can_be_first(pool, entrant) { self is :chance(_) } else { self is :out }
+}
+
 // Returns a line for each entrant, with the leader first.
 pub fn lines(pool: Pool) -> List<Line> {
   require pool.entries.size > 0
@@ -50,24 +56,48 @@ pub fn lines(pool: Pool) -> List<Line> {
   }
 
   claim if succeeds {
-    every line in result { line.has_right_scores(pool) }
+    every line in result {
+      line.has_right_scores(pool) and line.win.is_for(pool, line.entrant)
+    }
+  }
+
+  // The chances of winning have one bottom, and their tops add up to it.
+  claim if succeeds and pool.bracket.matches_left() <= 15 {
+    total = result.sum(line => line.win.top())
+    total > 0 and every line in result { line.win.is_out_of(total) }
   }
 
   stakes = Stakes(pool)
   cards = pool.entries.map(entry => Card(entry.picks))
-  wins: List<Win> = if pool.bracket.matches_left() > max_matches_left {
-    List.filled(cards.size, Win.not_shown)
-  } else {
-    race.chances(pool, stakes, cards)
-      .map(won => if won is some(share) { Win.chance(share) } else { Win.out })
-  }
-
+  wins = wins_for(pool, stakes, cards)
   var found = List.filled_by(cards.size, entrant => {
     line_for(pool, stakes, entrant, cards[entrant], wins[entrant])
   })
 
+  prove found.sum(line => line.win.top()) == wins.sum(win => win.top())
   found.sort_with(is_ahead)
   found
+}
+
+fn wins_for(pool: Pool, stakes: Stakes, cards: [Card]) -> List<Win> {
+  proved require stakes.are_for(pool) and stakes.have_prizes_of(pool)
+  proved require cards.size > 0 and are_cards_of(cards, pool)
+  claim result.size == cards.size and every entrant, win in result { win.is_for(pool, entrant) }
+  claim if pool.bracket.matches_left() <= 15 {
+    total = result.sum(win => win.top())
+    total > 0 and every win in result { win.is_out_of(total) }
+  }
+
+  if pool.bracket.matches_left() > max_matches_left {
+    return List.filled(cards.size, Win.not_shown)
+  }
+
+  chances = race.chances(pool, stakes, cards)
+  prove every entrant, won in chances { (won is not none) == can_be_first(pool, entrant) } by {
+    leaders_can_be_first(entrant, cards, pool, stakes)
+  }
+
+  chances.map(won => if won is some(share) { Win.chance(share) } else { Win.out })
 }
 
 fn line_for(pool: Pool, stakes: Stakes, entrant: Size, card: Card, win: Win) -> Line {

@@ -147,3 +147,31 @@ pub proof fn last_on_way_decides(bracket: Bracket, round: Int, team: Team) {
     }
   }
 }
+
+// Each way of finishing has one of a fixture's teams win it.
+pub proof fn fixture_splits_finishes(finish: Bracket, start: Bracket, next: Fixture) {
+  require next.is_in(start)
+  claim is_finish_of(finish, start)
+    == (is_finish_of(finish, played(start, next.result(true)))
+      or is_finish_of(finish, played(start, next.result(false))))
+
+  playing_is_mutual(start, next.above, next.below)
+  if start is :winner_of(was) and finish is :winner_of(now) {
+    playing_is_mutual(was.upper, next.above, next.below)
+    playing_is_mutual(was.lower, next.above, next.below)
+    if are_playing(was.upper, next.above, next.below) {
+      fixture_splits_finishes(now.upper, was.upper, next)
+    } else if are_playing(was.lower, next.above, next.below) {
+      fixture_splits_finishes(now.lower, was.lower, next)
+    }
+  }
+}
+
+pub proof fn playing_is_mutual(bracket: Bracket, one: Team, other: Team) {
+  claim are_playing(bracket, one, other) == are_playing(bracket, other, one)
+}
+
+pub proof fn is_its_own_finish(bracket: Bracket) {
+  require bracket.winner() is not none
+  claim is_finish_of(bracket, bracket)
+}

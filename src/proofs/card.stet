@@ -56,6 +56,9 @@ pub proof fn points_are_kept(
 ) {
   require is_finish_of(finish, start)
   claim card.total(start, pool, stakes) <= card.total(finish, pool, stakes)
+  claim if start.winner() is not none {
+    card.total(start, pool, stakes) == card.total(finish, pool, stakes)
+  }
 
   if start is :winner_of(was) and finish is :winner_of(now) {
     points_are_kept(card, now.upper, was.upper, pool, stakes)
