@@ -539,3 +539,16 @@ test "Win is left out with 16 matches left, and shown with 15" with scenarios {
     expect shown.size == 3 and shown[0].ends_with("Win") and shown[1].ends_with("%")
   })
 }
+
+// Changes one byte of the sheets, or cuts the file there.
+test "damaged sheets don't crash or hang the program" (position: u16, new_byte: u8?) {
+  var input = concat([example, office_results_and_sheets])
+  index = example.size + Int(position) % office_results_and_sheets.size
+  if new_byte is some(byte) { input[index] = byte } else { input.truncate(index) }
+  _ = tasks.isolated(limits: tasks.Limits { cpu: :total(1s), memory: 1 << 28 }, () => {
+    parsed = pool.parse(input.utf8_lossy()) catch _ { return 0 }
+    if parsed.entries.is_empty() { return 0 }
+    sheets = parsed.entries.map(entry => report.entrants_sheet(parsed, entry.name, :exact))
+    report.leaderboard(parsed, :rounded).size + sheets.size
+  })
+}
