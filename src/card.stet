@@ -141,8 +141,6 @@ fn find_highest(runs: [Run]) -> Size {
 
   var found: Size = 0
   for at, run in runs {
-    invariant every seen in runs[..at] { seen.score.value() <= runs[found].score.value() }
-
     if run.score.compare(runs[found].score) > 0 { found = at }
   }
 

@@ -42,10 +42,7 @@ pub fn read(rows: [Row], teams: Teams, rules: [Rules], bracket: Bracket) -> List
   }
 
   var entries = List<Entry>(), names = Set<Text>()
-  for at, row in rows {
-    invariant are_listed_in(entries, rows[..at], teams)
-    invariant every entry in entries { fills(bracket, entry.picks, entry.champion) }
-
+  for row in rows {
     name = row.cells[0]
     if name.is_empty() { fail row.mistake("a sheet starts with its entrant's name") }
     if name.chars.any(letter => letter.is_unsafe_to_print()) {

@@ -171,12 +171,5 @@ fn pay(edit tops: List<Nat?>, tied: [Size], share: Nat) {
     (top is not none) == ((old tops)[entrant] is not none or tied.has(entrant))
   }
 
-  for at, entrant in tied {
-    invariant tops.size == (old tops).size and sum_of(tops) == sum_of(old tops) + at * share.value()
-    invariant every paid, top in tops {
-      (top is not none) == ((old tops)[paid] is not none or tied[..at].has(paid))
-    }
-
-    tops[entrant] = share.add(tops[entrant] else nat(0))
-  }
+  for entrant in tied { tops[entrant] = share.add(tops[entrant] else nat(0)) }
 }

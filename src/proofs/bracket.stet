@@ -155,10 +155,8 @@ pub proof fn fixture_splits_finishes(finish: Bracket, start: Bracket, next: Fixt
     == (is_finish_of(finish, played(start, next.result(true)))
       or is_finish_of(finish, played(start, next.result(false))))
 
-  playing_is_mutual(start, next.above, next.below)
   if start is :winner_of(was) and finish is :winner_of(now) {
     playing_is_mutual(was.upper, next.above, next.below)
-    playing_is_mutual(was.lower, next.above, next.below)
     if are_playing(was.upper, next.above, next.below) {
       fixture_splits_finishes(now.upper, was.upper, next)
     } else if are_playing(was.lower, next.above, next.below) {

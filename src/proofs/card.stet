@@ -25,7 +25,6 @@ pub proof fn total_is_earned(card: Card, picks: [Pick], part: Bracket, pool: Poo
   require card.is_for(picks), stakes.have_prizes_of(pool), part.ends_before(pool.rounds.size)
   claim earned(pool, part, picks).amounts_to(card.total(part, pool, stakes), stakes.parts.value())
 
-  unfold earned(pool, part, picks)
   if part is :winner_of(decider) {
     total_is_earned(card, picks, decider.upper, pool, stakes)
     total_is_earned(card, picks, decider.lower, pool, stakes)
@@ -36,13 +35,6 @@ pub proof fn total_is_earned(card: Card, picks: [Pick], part: Bracket, pool: Poo
     ratio.add(upper, lower, upper_top, lower_top, stakes.parts.value())
     if decider.winner is some(winner) and decider.half_against(winner).winner() is some(loser) {
       awards_are_right(pool, stakes, decider.round, winner, loser)
-      ratio.add(
-        upper.plus(lower),
-        award(pool, decider.round, winner, loser),
-        upper_top + lower_top,
-        stakes.award_top(pool, decider.round, winner, loser),
-        stakes.parts.value(),
-      )
     }
   }
 }

@@ -108,10 +108,8 @@ proof fn result_adds_its_award(
     == card.total(start, pool, stakes)
       + card.gain(next.round, real.winner, real.loser, pool, stakes)
 
-  bracket.playing_is_mutual(start, next.above, next.below)
   if start is :winner_of(was) {
     bracket.playing_is_mutual(was.upper, next.above, next.below)
-    bracket.playing_is_mutual(was.lower, next.above, next.below)
     if are_playing(was.upper, next.above, next.below) {
       result_adds_its_award(card, was.upper, next, upper_wins, pool, stakes)
     } else if are_playing(was.lower, next.above, next.below) {

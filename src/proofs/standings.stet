@@ -27,8 +27,6 @@ proof fn finishes_are_between(line: Line, card: Card, picks: [Pick], pool: Pool,
     ratio.compare(line.points.value(), final, line.points.top.value(), top, stakes.parts.value())
     ratio.compare(final, line.most.value(), top, line.most.top.value(), stakes.parts.value())
   }
-
-  total_is_earned(card, picks, pool.bracket, pool, stakes)
 }
 
 spec fn are_cards_of(cards: [Card], pool: Pool) -> Bool {
@@ -56,6 +54,7 @@ proof fn leader_is_first(entrant: Int, finish: Bracket, cards: [Card], pool: Poo
     earned(pool, finish, entry.picks).is_at_most(own)
       == (cards[at].total(finish, pool, stakes) <= own_top)
   } by {
+    // Both scores are out of the same parts, so it's enough to compare their tops.
     total_is_earned(cards[at], entry.picks, finish, pool, stakes)
     top = cards[at].total(finish, pool, stakes)
     ratio.order(earned(pool, finish, entry.picks), own, top, own_top, stakes.parts.value())
