@@ -1,7 +1,8 @@
 # knockout
 
 Works out every team's exact chance of reaching each round of a knockout bracket, with byes and
-best-of-several series, and fills in the prediction sheet with the highest expected score.
+best-of-several series, and fills in the prediction sheet with the highest expected score. It
+also scores the entrants' sheets, and says who can still win the pool.
 
 Build it with `stet release -o out/knockout`, and try it on a copy of [example.txt](example.txt):
 
@@ -31,18 +32,63 @@ Build it with `stet release -o out/knockout`, and try it on a copy of [example.t
 |-|-|
 | `odds FILE` | Prints each team's chance of reaching each round, and of the title. |
 | `meetings FILE` | Prints who may meet whom in the matches that aren't over, and how likely that is. |
-| `picks FILE` | Prints the best sheet, with each pick's chance of being right and its expected points. |
+| `picks FILE` | Prints the best sheet, with each pick's chance of being right and its expected points. With `--line`, it prints just a line for `[sheets]`, with the name `Best`. |
+| `standings FILE` | Prints each entrant's rank and points, and who can still win. |
+| `sheet FILE NAME` | Prints an entrant's sheet, as `picks` prints the best one. |
 | `result FILE WINNER LOSER` | Adds one game to the file, and prints the new odds. With `--series`, it adds a whole series. |
 
 `--exact` prints fractions in place of rounded numbers. The exit code is 1 for a mistake in the file
-or a refused result, and 2 for a wrong command line or a file that can't be read or locked. Neither
+or a refusal, and 2 for a wrong command line or a file that can't be read or locked. Neither
 changes the file. It's 3 if the save or the output failed, and then the file may have the result.
+
+## From the sheets to the standings
+To go on from above, add a line for each entrant, and one that follows the best sheet:
+
+    $ cat >> cup.txt <<END
+    [sheets]
+    Ann, Hares, Badgers, Owls, Foxes, Owls
+    Bob, Otters, Moles, Otters, Moles, Otters
+    Cy, Otters, Badgers, Owls, Badgers, Badgers
+    Dee, Hares, Moles, Hares, Foxes, Hares
+    END
+    $ out/knockout picks cup.txt --line | tee -a cup.txt
+    Best, Otters, Badgers, Owls, Foxes, Owls
+    $ out/knockout standings cup.txt
+    Rank  Entrant  Champion  Points  Expected   Most    Win
+    1     Best     Owls        2.00      7.48  11.00  67.7%
+    1     Cy       Badgers     2.00      5.70  11.50  13.9%
+    1     Bob      Otters      2.00      3.89  16.00  18.4%
+    4     Ann      Owls        0.00      5.48   9.00    out
+    4     Dee      Hares       0.00      1.81   4.00    out
+    $ out/knockout sheet cup.txt ann
+    Round         Pick     Over     Chance  Points
+    Quarterfinal  Hares    Otters       0%    0.00
+    Quarterfinal  Badgers  Moles     70.0%    0.70
+    Semifinal     Owls     Hares     78.4%    1.57
+    Semifinal     Foxes    Badgers   60.3%    1.21
+    Final         Owls     Foxes     50.2%    2.01
+
+    Champion: Owls
+    Expected score: 5.48
+
+- **Rank** goes by Points, and equal Points share a rank. Within one, higher Expected comes first,
+  and then the file's order.
+- **Points** is what the matches that are over have earned. An unfinished series has earned nothing.
+- **Expected** is the expected final score.
+- **Most** is the highest final score that any one way of finishing gives the sheet.
+- **Win** is the chance of finishing with the highest score. Entrants who tie share that outcome's
+  chance equally. It's `out` if no way of finishing leaves the entrant first, alone or tied. The
+  column is shown once at most 15 matches are left.
+
+A way of finishing is any that agrees with the results, even if its chance was given as zero. So an
+entrant who needs such a way has a Win of 0%, and isn't `out`. `standings` is refused if there are
+no sheets, and `sheet` if nobody has that name.
 
 ## The file
 It's plain text in sections, with commas between cells. Case doesn't matter, and a line that starts
-with `#` is a comment. But in `[bracket]`, a line that starts with `#` and then at once a digit from
-0 to 9 is refused, so that a team such as `#1 Duke` isn't left out. A space after the `#` makes it a
-comment. The rule goes no further: `#Sales` is read as a comment.
+with `#` is a comment. But in `[bracket]` and `[sheets]`, a line that starts with `#` and then at
+once a digit from 0 to 9 is refused, so that `#1 Duke` or `#1 Fan` isn't left out. A space after the
+`#` makes it a comment. The rule goes no further: `#Sales` is read as a comment.
 
 - **`[bracket]`** lists the slots from top to bottom: 2, 4, 8 or any other power of two. Each is
   `bye`, or a team and its seed, as in `Owls, 1`. Only upset bonuses, and names that start with
@@ -50,20 +96,28 @@ comment. The rule goes no further: `#Sales` is read as a comment.
 - **`[rounds]`** has a line for each round: its name, and then any of the settings below. Without
   this section, every match is a single game.
   - `best of 5` makes it a series, of at most 99 games.
-  - `points 2` is what a right pick earns. `picks` needs it for every round.
+  - `points 2` is what a right pick earns. `picks`, `standings` and `sheet` need it for every round.
   - `upset 1` is a bonus if the pick beats a team with a better seed.
   - `per seed 0.5` adds to that bonus for each place between the two seeds.
 - **`[chances]`** is a table of the chance that the row's team wins one game against the column's,
   as `60%`, `0.6` or `3/5`. Each pair is needed only once, so other cells may be blank or `-`.
 - **`[results]`** has lines such as `Owls, beat, Foxes` for a game and `Owls, knocked out, Foxes`
   for a whole series. `result` writes these. To undo one, delete its line.
+- **`[sheets]`** has a line for each entrant: a name, and then the winner of every match, in the
+  order that `picks` prints them. A bye has no pick. Each pick is one of the two teams that the sheet
+  sent to that match, and may go against the results.
 
 A team's name can't start with `#`, or hold a comma or a control character. It can't be `bye`, in any
 case, which is an empty slot even if it has a seed. A name that starts with `[` needs a seed, as in
 `[IT] Owls, 1`, or it's read as a heading.
 
+An entrant's name can't be blank or another entrant's, start with `#`, or hold a comma or a control
+character. It may be a team's name, or `Bye`.
+
 Exact numbers get long. With chances such as 62.5%, 64 teams take a few hundredths of a second, and
-1,024 teams in best-of-seven series take from 4 to 30 seconds, depending on the command.
+1,024 teams in best-of-seven series take from 4 to 30 seconds, depending on the command. The
+standings for 68 teams, 500 sheets and 15 matches left take about a second, or two with series of 99
+games. If every pair's chance in those series also has its own nine-digit denominator, it's about 16.
 
 ## What's proved, and what's tested
 The proofs hold for every pool, in any run that finishes. They start from the file's rows, once
@@ -98,11 +152,28 @@ Stet's own libraries, such as its big numbers, as given.
   their sum. [src/scoring.stet](src/scoring.stet) defines what a pick is worth.
 - No other sheet has a higher expected score.
 
+**The sheets and the standings**
+- Each line of `[sheets]` that's accepted gives one sheet, with just that line's name and picks. It
+  has one pick for each match, between the teams that it sent there, and never advances a team that
+  it picked to lose. A result changes no sheet.
+- Each pick's chance and expected points are right, and both are zero if the results rule it out.
+- The standings have one row for each entrant. Points is what that sheet has earned, and Expected is
+  the sum of what its picks are worth, as [src/scoring.stet](src/scoring.stet) defines them.
+- No way of finishing leaves an entrant below Points or above Most, and some way reaches Most.
+- Win is worked out just when at most 15 matches are left. Then the chances add up to exactly one,
+  and an entrant is out just when no way of finishing leaves them first. How that one is divided
+  among the entrants is only tested.
+
 **Only tested.** One model lists every way that a tournament of eight slots can go. Another, in
 Python, checks every printed cell for random pools of up to 32 slots and series of up to nine games.
+For the standings, it takes those with up to seven matches left. A third checks Points, Most and Win
+for 68 teams, 500 sheets and 15 matches left.
 - Splitting the file into cells, and reading its numbers, its seeds and `[rounds]`.
 - A sound file is accepted, and one that leaves out a pair's chance or lists `#1 Duke` is refused.
   So is one that asks for more than 99 games.
+- A sound sheet is accepted, and a name that an entrant can't have is refused. `sheet` finds the
+  entrant that it's asked for, and the line that `picks --line` prints reads back as the best sheet.
+- Each entrant's chance of winning, with ties shared, and the ranks.
 - The line that `result` adds reads back as the same result, and the odds that it prints include it.
 - The list that `meetings` prints, which multiplies two proved chances for each pair.
 - Printing: the names beside the numbers, the order of rows, rounding, lowest terms, the word `out`,
