@@ -1,7 +1,8 @@
 # Notes
 
 ## Open questions about the spec
-None.
+- Should `picks --champion` print a sheet for a team that's been knocked out? Its ticket refuses only
+  an unknown team, but any such sheet goes against a result, which rule 8 forbids. So it's refused.
 
 ## Rules that must always hold
 1. The title chances add up to exactly one.
@@ -9,7 +10,7 @@ None.
 3. Every chance is exact. It's rounded only when it's printed.
 4. A result between teams that could not have met is refused.
 5. The recommended sheet never advances a team that it picked to lose earlier.
-6. No other sheet has a higher expected score.
+6. No other sheet has a higher expected score than the one that `picks` prints without `--champion`.
 7. Entering a result never loses anything that was in my file.
 8. The recommended sheet never goes against a result that has been entered.
 9. A team that I list as `#1 Duke` is never left out of the odds in silence.
@@ -18,6 +19,10 @@ None.
 12. No entrant can finish below their Points or above their Most, and some way of finishing reaches
     Most.
 13. A sheet that advances a team that it picked to lose is never scored.
+14. With `--champion`, the printed sheet has my champion, and no other sheet with that champion has a
+    higher expected score. It's a recommended sheet, so rules 5 and 8 hold for it too.
+15. The cost of a champion is never below zero, and the sheet's expected score and the cost add up to
+    exactly the best sheet's.
 
 ## Other rules
 - Games are independent, and a pair's chance is the same in every game. Results don't change it.
@@ -33,7 +38,10 @@ None.
   line gives that setting too. Other words in a name, such as `Bo5`, are just a name.
 - If a pair's chance is given both ways, the two have to add up to exactly one.
 - Between sheets that score the same, the likelier winner is picked, and then the upper team,
-  starting from the final.
+  starting from the final. That goes for sheets with a chosen champion too.
+- A team that's behind in a series can still be chosen as champion.
+- `picks --champion` reports an unknown team, or one that's been knocked out, before missing points.
+  `bye` is refused there in the same words as in `result`.
 - An entrant's pick is right if that team wins that match, whoever it beats there.
 - A pick that's blank, `bye` or no team's name is a wrong pick like any other. Of several wrong picks
   in a line, the first is reported.
