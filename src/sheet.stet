@@ -96,6 +96,13 @@ pub fn best(bracket: Bracket, stakes: Stakes) -> Sheet {
   chosen
 }
 
+// The best of the sheets on which this team wins the final.
+pub fn best_with(bracket: Bracket, stakes: Stakes, champion: Team) -> Sheet {
+  require bracket.has(champion)
+
+  best_for_each_champion(bracket, stakes)[champion - bracket.first()]
+}
+
 // For each team, returns the best sheet on which it comes through this part of the bracket. That's
 // its best way through its own half, and the best sheet of any kind for the other half.
 fn best_for_each_champion(bracket: Bracket, stakes: Stakes) -> List<Sheet> {

@@ -1,5 +1,5 @@
 import ./fraction { Fraction }
-import ./model { Model, Sample, certain, nobody }
+import ./model { Model, Outcome, Sample, certain, nobody }
 import ./pool
 
 fn best_for(text: Str) -> (Sheet, Text) {
@@ -9,8 +9,8 @@ fn best_for(text: Str) -> (Sheet, Text) {
   (found, Fraction { top: found.score, bottom: stakes.whole }.exact())
 }
 
-test "the sheet is one of the model's, and none of those scores more" (sample: Sample) {
-  plain = Model(sample)
+// Every way to fill in the model's bracket, with its expected score in sixths of `certain`.
+fn scored_sheets(plain: Model) -> List<(Outcome, Int)> {
   outcomes = plain.outcomes()
   var earnings = [[0; 8]; 8]  // by node and slot
   for way in outcomes {
@@ -21,16 +21,17 @@ test "the sheet is one of the model's, and none of those scores more" (sample: S
     }
   }
 
-  (found, score) = best_for(plain.text())
+  outcomes.map(way => {
+    matches = [1, 2, 3, 4, 5, 6, 7].filter(node => way.winners[node] != nobody)
+    (way, matches.sum(node => earnings[node][way.winners[node]]))
+  })
+}
+
+// The sheet is just one of these, none of them scores more, and its own score is right.
+fn expect_best_of(rivals: [(Outcome, Int)], plain: Model, found: Sheet, score: Str) {
   slots = plain.teams()
   var highest = 0, ours = List<Int>()
-  for way in outcomes {
-    expected = [1, 2, 3, 4, 5, 6, 7].sum(node => if way.winners[node] == nobody {
-      0
-    } else {
-      earnings[node][way.winners[node]]
-    })
-
+  for (way, expected) in rivals {
     highest = max(highest, expected)
     is_ours = found.picks.all(pick => {
       way.winners[(8 + slots[pick.winner]) >> (pick.round + 1)] == slots[pick.winner]
@@ -42,6 +43,32 @@ test "the sheet is one of the model's, and none of those scores more" (sample: S
 
   expect ours == [highest]
   expect score == Fraction(highest, 6 * certain).exact()
+}
+
+test "the sheet is one of the model's, and none of those scores more" (sample: Sample) {
+  plain = Model(sample)
+  (found, score) = best_for(plain.text())
+  expect_best_of(scored_sheets(plain), plain, found, score)
+}
+
+test "the sheet for a champion is the best of the model's that have it" (sample: Sample) {
+  plain = Model(sample)
+  sheets = scored_sheets(plain)
+  parsed = pool.parse(plain.text())
+  stakes = Stakes(parsed)
+  for team, slot in plain.teams() {
+    found = best_with(parsed.bracket, stakes, team)
+    score = Fraction { top: found.score, bottom: stakes.whole }.exact()
+    expect found.champion == team
+    expect_best_of(sheets.filter(((way, _)) => way.winners[1] == slot), plain, found, score)
+  }
+}
+
+test "choosing the best sheet's own champion gives that sheet" (sample: Sample) {
+  parsed = pool.parse(Model(sample).text())
+  stakes = Stakes(parsed)
+  found = best(parsed.bracket, stakes)
+  expect best_with(parsed.bracket, stakes, found.champion) == found
 }
 
 test "the sheet agrees with the real results" (sample: Sample) {
