@@ -5,11 +5,12 @@ import ./bracket { can_win, height }
 import ./chances { gets_to }
 import ./entries { Entry }
 import ./fraction { Fraction, nat }
-import ./pool { Pool }
+import ./pool { Pool, Refused }
 import ./ratio { Ratio }
 import ./scoring { worth }
 import ./sheet { Pick, Sheet, fills, follow_results, points_for, score_of }
 import ./stakes { Stakes }
+import ./teams
 
 // A pick's chance of being right, and the points that it's expected to earn.
 pub data Prospect { chance: Fraction, points: Fraction }
@@ -60,6 +61,25 @@ pub fn Advice.new(pool: Pool) -> Advice {
   }
 
   Advice { sheet: best, stakes, pool: proof_only(pool) }
+}
+
+// The best sheet for a chosen champion, and how much less it's expected to score than the best of
+// all.
+pub data Backing { advice: Advice, cost: Fraction }
+
+pub fn Backing.new(pool: Pool, name: Str) -> Backing {
+  champion = pool.teams.find(name) else fail Refused { why: teams.unknown(name) }
+
+  // Any sheet with such a champion would go against a result.
+  if pool.bracket.is_out(champion) {
+    fail Refused { why: "{pool.teams.name(champion)} can't be the champion: it's been knocked out" }
+  }
+
+  best = Advice(pool)
+  backed = sheet.best_with(pool.bracket, best.stakes, champion)
+  given_up = best.sheet.score.checked_sub(backed.score) else panic("no sheet beats the best one")
+  cost = Fraction { top: given_up, bottom: best.stakes.whole }
+  Backing { advice: Advice { sheet: backed, stakes: take best.stakes, pool: best.pool }, cost }
 }
 
 pub fn Advice.score(self) -> Fraction {

@@ -17,13 +17,14 @@ data Options {
 type Command =
   | odds(file: cli.File)  // print each team's chance of reaching each round
   | meetings(file: cli.File)  // print who may meet whom, and how likely that is
-  | picks(file: cli.File, Layout)  // print the sheet with the highest expected score
+  | picks(file: cli.File, Request)  // print the sheet with the highest expected score
   | standings(file: cli.File)  // print each entrant's points, and who can still win
   | sheet(file: cli.File, name: Text)  // print an entrant's sheet
   | result(file: cli.File, winner: Text, loser: Text, Entry)  // enter a game's result
 
-data Layout {
-  line: Bool,  // print it as a line for [sheets]
+data Request {
+  champion: Text?,  // print the best sheet on which TEAM wins the final, and what that costs
+  line: Bool,       // print it as a line for [sheets]
 }
 
 data Entry {
@@ -31,7 +32,7 @@ data Entry {
 }
 
 Options is cli.Cli { command as "COMMAND" }
-Layout is cli.Cli
+Request is cli.Cli { champion as "--champion TEAM" }
 Entry is cli.Cli
 
 type OutputLost { why: Text }
@@ -66,8 +67,7 @@ fn run(options: Options) {
   output = match options.command {
     :odds(file) => report.odds(load(file.path()), style)
     :meetings(file) => report.meetings(load(file.path()), style)
-    :picks(file, layout) if layout.line => report.picks_line(load(file.path()))
-    :picks(file, _) => report.picks(load(file.path()), style)
+    :picks(file, request) => picks(load(file.path()), request, style)
     :standings(file) => report.leaderboard(load(file.path()), style)
     :sheet(file, name) => report.entrants_sheet(load(file.path()), name, style)
     :result(file, winner, loser, entry) => {
@@ -78,6 +78,15 @@ fn run(options: Options) {
   }
 
   io.with_stdout(add => add(output)) catch e { fail cut_short(options.command, e) }
+}
+
+fn picks(loaded: pool.Pool, request: Request, style: report.Style) -> Text {
+  match request.champion {
+    none if request.line => report.picks_line(loaded)
+    none => report.picks(loaded, style)
+    some(name) if request.line => report.picks_line_for(loaded, name)
+    some(name) => report.picks_for(loaded, name, style)
+  }
 }
 
 fn cut_short(command: Command, cause: io.Error) -> OutputLost {

@@ -1,13 +1,13 @@
 // The tables that the commands print.
 import unicode
-import ./advice { Advice, Prospect, expectation_of, prospect_of }
+import ./advice { Advice, Backing, Prospect, expectation_of, prospect_of }
 import ./bracket { Team, has_lost }
 import ./chances { advances, gets_to }
 import ./forecast { Forecast }
 import ./fraction { Fraction }
 import ./odds { weight_of }
 import ./pool { Pool, Refused }
-import ./sheet { Pick }
+import ./sheet { Pick, Sheet }
 import ./stakes { Stakes }
 import ./standings
 
@@ -130,8 +130,14 @@ pub fn meetings(pool: Pool, style: Style) -> Text {
   style.table(rows, text_columns: 3)
 }
 
-pub fn picks(pool: Pool, style: Style) -> Text {
-  best = Advice(pool)
+pub fn picks(pool: Pool, style: Style) -> Text { advice_table(pool, Advice(pool), style) }
+
+pub fn picks_for(pool: Pool, champion: Str, style: Style) -> Text {
+  backing = Backing(pool, champion)
+  "{advice_table(pool, backing.advice, style)}Cost of this champion: {style.points(backing.cost)}\n"
+}
+
+fn advice_table(pool: Pool, best: Advice, style: Style) -> Text {
   lines = sheet.by_round(best.sheet.picks).map(pick => (pick, best.prospect(pick)))
   sheet_table(pool, lines, best.sheet.champion, best.score(), style)
 }
@@ -169,9 +175,16 @@ fn sheet_table(
 }
 
 // The best sheet, as a line for [sheets].
-pub fn picks_line(pool: Pool) -> Text {
-  winners = sheet.by_round(Advice(pool).sheet.picks).map(pick => pool.teams.name(pick.winner))
-  "Best, {winners.join(", ")}\n"
+pub fn picks_line(pool: Pool) -> Text { sheet_line(pool, "Best", Advice(pool).sheet) }
+
+pub fn picks_line_for(pool: Pool, champion: Str) -> Text {
+  backed = Backing(pool, champion).advice.sheet
+  sheet_line(pool, "Best for {pool.teams.name(backed.champion)}", backed)
+}
+
+fn sheet_line(pool: Pool, entrant: Str, filled: Sheet) -> Text {
+  winners = sheet.by_round(filled.picks).map(pick => pool.teams.name(pick.winner))
+  "{entrant}, {winners.join(", ")}\n"
 }
 
 pub fn leaderboard(pool: Pool, style: Style) -> Text {
