@@ -66,13 +66,25 @@ assert sum(chances[-1] for chances in printed.values()) == 1
 
 assert len(run("meetings")) == len(game) // 2
 
-*picks, champion, score = run("picks", "--exact")
-assert len(picks) == len(teams) - 1 and champion[1] == picks[-1][1]
-out, total = set(), 0
-for name, winner, loser, chance, points in picks:
-    number = int(name[1:])
-    assert winner not in out and loser not in out
-    assert Fraction(chance) == expected[winner][number] == Fraction(points) / 2**number
-    out.add(loser)
-    total += Fraction(points)
-assert Fraction(score[-1]) == total
+
+def check_sheet(lines):
+    """Returns the sheet's champion and its expected score."""
+    *picks, champion, score = lines
+    assert len(picks) == len(teams) - 1 and champion[1] == picks[-1][1]
+    out, total = set(), 0
+    for name, winner, loser, chance, points in picks:
+        number = int(name[1:])
+        assert winner not in out and loser not in out
+        assert Fraction(chance) == expected[winner][number] == Fraction(points) / 2**number
+        out.add(loser)
+        total += Fraction(points)
+    assert Fraction(score[-1]) == total
+    return champion[1], total
+
+
+_, best_score = check_sheet(run("picks", "--exact"))
+
+long_shot = min(teams, key=lambda team: expected[team][-1])
+*lines, cost = run("picks", "--exact", "--champion", long_shot)
+assert check_sheet(lines) == (long_shot, best_score - Fraction(cost[-1]))
+assert Fraction(cost[-1]) > 0

@@ -149,7 +149,7 @@ class Pool:
             return [["Every match has been played."]]
         return [["Round", "Team", "Against", "Chance"], *rows]
 
-    def picks(self, show, show_points):
+    def picks(self, show, show_points, chosen=None):
         # Each team's best sheet up to this round. Only picks that can still happen are tried.
         sheets = {team: (Fraction(0), []) for team in self.teams}
 
@@ -165,7 +165,8 @@ class Pool:
                     after[team] = score, sheets[team][1] + sheets[rival][1] + [(r, team, rival)]
             sheets = after
 
-        champion = best(self.rounds, self.reaching(self.rounds, 0))
+        best_champion = best(self.rounds, self.reaching(self.rounds, 0))
+        champion = best_champion if chosen is None else chosen
         score, picks = sheets[champion]
         rows = [["Round", "Pick", "Over", "Chance", "Points"]]
         for r, team, rival in sorted(picks):
@@ -173,6 +174,8 @@ class Pool:
             rows.append([f"R{r}", self.name[team], self.name[rival], *numbers])
         rows.append([f"Champion: {self.name[champion]}"])
         rows.append([f"Expected score: {show_points(score)}"])
+        if chosen is not None:
+            rows.append([f"Cost of this champion: {show_points(sheets[best_champion][0] - score)}"])
         return rows
 
     def fill_in(self, choices):
@@ -270,6 +273,19 @@ def write(text):
         file.write(text)
 
 
+def check_champion(pool, options, show, show_points):
+    """Tries a team that's still in, and one that's out. It leaves the random numbers alone."""
+    dice = random.Random(read() + str(options))
+    team = dice.choice(pool.reaching(pool.rounds, 0))
+    picks = ["picks", *options, "--champion"]
+    rows = pool.picks(show, show_points, chosen=team)
+    expect([*picks, pool.name[team].upper()], rows)
+    line = ", ".join([f"Best for {pool.name[team]}"] + [row[1] for row in rows[1:-3]])
+    expect([*picks, pool.name[team].lower(), "--line"], [[line]])
+    if pool.lost_in:
+        expect([*picks, pool.name[dice.choice(list(pool.lost_in))]], [], exit_code=1)
+
+
 def check_tables(pool):
     pool.work_out()
     styles = [(["--exact"], str, str), ([], percent, lambda points: decimal(points, 2))]
@@ -277,6 +293,7 @@ def check_tables(pool):
         expect(["odds", *options], pool.odds(show))
         expect(["meetings", *options], pool.meetings(show))
         expect(["picks", *options], pool.picks(show, show_points))
+        check_champion(pool, options, show, show_points)
         if pool.sheets:
             name = random.choice(list(pool.sheets))
             expect(["sheet", name.upper(), *options], pool.sheet(name, show, show_points))
