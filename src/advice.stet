@@ -1,7 +1,7 @@
 // The best sheet for a pool's own stakes, and what it or an entrant's sheet is expected to earn.
 part proofs/advice
 
-import ./bracket { can_win, height }
+import ./bracket { can_win, has_lost, height }
 import ./chances { gets_to }
 import ./entries { Entry }
 import ./fraction { Fraction, nat }
@@ -63,11 +63,46 @@ pub fn Advice.new(pool: Pool) -> Advice {
   Advice { sheet: best, stakes, pool: proof_only(pool) }
 }
 
-// The best sheet for a chosen champion, and how much less it's expected to score than the best of
-// all.
+// The best sheet for a chosen champion, and how far its expected score is below the best of all.
 pub data Backing { advice: Advice, cost: Fraction }
 
 pub fn Backing.new(pool: Pool, name: Str) -> Backing {
+  // Any team that's still in can be chosen, whatever its chance.
+  claim succeeds
+    == (pool.teams.find(name) is some(team)
+      and not has_lost(pool.bracket, team)
+      and pool.rounds.all(rules => rules.points is not none))
+  claim if succeeds {
+    identical(result.advice.pool, pool) and pool.teams.find(name) == result.advice.sheet.champion
+  }
+
+  // No other sheet with that champion has a higher expected score.
+  claim if succeeds {
+    every rival: Sheet {
+      if fills(pool.bracket, rival.picks, result.advice.sheet.champion) {
+        expected_score(pool, rival.picks)
+          .is_at_most(expected_score(pool, result.advice.sheet.picks))
+      }
+    }
+  }
+
+  // The sheet's expected score and the cost add up to exactly the best sheet's.
+  claim if succeeds {
+    Advice(pool) returns best
+      and expected_score(pool, result.advice.sheet.picks)
+        .plus(result.cost.value())
+        .equals(expected_score(pool, best.sheet.picks))
+  }
+
+  // A team that's picked to lose isn't picked to win in that round or a later one.
+  claim if succeeds {
+    every loss in result.advice.sheet.picks {
+      every win in result.advice.sheet.picks {
+        if win.winner == loss.loser { win.round < loss.round }
+      }
+    }
+  }
+
   champion = pool.teams.find(name) else fail Refused { why: teams.unknown(name) }
 
   // Any sheet with such a champion would go against a result.
@@ -76,10 +111,47 @@ pub fn Backing.new(pool: Pool, name: Str) -> Backing {
   }
 
   best = Advice(pool)
+  proof stakes_follow_results(pool, best.stakes)
   backed = sheet.best_with(pool.bracket, best.stakes, champion)
-  given_up = best.sheet.score.checked_sub(backed.score) else panic("no sheet beats the best one")
-  cost = Fraction { top: given_up, bottom: best.stakes.whole }
+  proof sheet.losers_stay_out(pool.bracket, backed.picks, champion)
+  prove every rival: Sheet {
+    if fills(pool.bracket, rival.picks, champion) {
+      expected_score(pool, rival.picks).is_at_most(expected_score(pool, backed.picks))
+    }
+  } by {
+    higher_score_is_better(pool, best.stakes, Sheet { ..rival, champion }, backed)
+  }
+
+  cost = best.lead_over(backed)
   Backing { advice: Advice { sheet: backed, stakes: take best.stakes, pool: best.pool }, cost }
+}
+
+// How much more this sheet is expected to score than one that's no better.
+fn Advice.lead_over(self, other: Sheet) -> Fraction {
+  proved require fills(@pool.bracket, other.picks, other.champion)
+  proved require other.score.value() == score_of(other.picks, @stakes)
+  proved require expected_score(@pool, other.picks).is_at_most(expected_score(@pool, @sheet.picks))
+  claim expected_score(@pool, other.picks)
+    .plus(result.value())
+    .equals(expected_score(@pool, @sheet.picks))
+
+  // The difference is never below zero.
+  claim never panics
+
+  spec ours = expected_score(@pool, @sheet.picks)
+  spec theirs = expected_score(@pool, other.picks)
+  proof score_is_expected(@pool, @stakes, @sheet)
+  proof score_is_expected(@pool, @stakes, other)
+  proof ratio.order(theirs, ours, other.score.value(), @sheet.score.value(), @stakes.whole.value())
+  top = @sheet.score.checked_sub(other.score) else panic("the other sheet scores no more")
+  proof ratio.subtract(
+    ours,
+    theirs,
+    @sheet.score.value(),
+    other.score.value(),
+    @stakes.whole.value(),
+  )
+  Fraction { top, bottom: @stakes.whole }
 }
 
 pub fn Advice.score(self) -> Fraction {

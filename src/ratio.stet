@@ -17,6 +17,8 @@ pub spec fn Ratio.is_at_most(self, other: Ratio) -> Bool {
   @top * other.bottom <= other.top * @bottom
 }
 
+pub spec fn Ratio.equals(self, other: Ratio) -> Bool { @amounts_to(other.top, other.bottom) }
+
 pub spec fn Ratio.plus(self, other: Ratio) -> Ratio {
   opaque
 
@@ -44,6 +46,11 @@ pub spec fn sum(terms: [Ratio]) -> Ratio {
 pub proof fn add(a: Ratio, b: Ratio, a_top: Int, b_top: Int, bottom: Int) {
   require a.amounts_to(a_top, bottom), b.amounts_to(b_top, bottom)
   claim a.plus(b).amounts_to(a_top + b_top, bottom)
+}
+
+pub proof fn subtract(a: Ratio, b: Ratio, a_top: Int, b_top: Int, bottom: Int) {
+  require a.amounts_to(a_top, bottom), b.amounts_to(b_top, bottom)
+  claim b.plus(Ratio { top: a_top - b_top, bottom }).equals(a)
 }
 
 pub proof fn multiply(a: Ratio, a_top: Int, a_bottom: Int, b: Ratio, b_top: Int, b_bottom: Int) {

@@ -99,8 +99,26 @@ pub fn best(bracket: Bracket, stakes: Stakes) -> Sheet {
 // The best of the sheets on which this team wins the final.
 pub fn best_with(bracket: Bracket, stakes: Stakes, champion: Team) -> Sheet {
   require bracket.has(champion)
+  claim result.champion == champion and fills(bracket, result.picks, champion)
+  claim result.score.value() == score_of(result.picks, stakes)
 
-  best_for_each_champion(bracket, stakes)[champion - bracket.first()]
+  // No other sheet with this champion scores more.
+  claim every rival: Sheet {
+    if fills(bracket, rival.picks, champion) {
+      score_of(rival.picks, stakes) <= result.score.value()
+    }
+  } by {
+    none_is_better(bracket, stakes, rival.picks, champion)
+  }
+
+  // If the champion is still in, no pick goes against a result.
+  claim if follow_results(bracket, stakes) and not has_lost(bracket, champion) {
+    every pick in result.picks { can_win(bracket, pick.round, pick.winner) }
+  }
+
+  chosen = best_for_each_champion(bracket, stakes)[champion - bracket.first()]
+  proof losers_stay_out(bracket, chosen.picks, champion)
+  chosen
 }
 
 // For each team, returns the best sheet on which it comes through this part of the bracket. That's
