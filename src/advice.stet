@@ -141,6 +141,8 @@ fn Advice.lead_over(self, other: Sheet) -> Fraction {
   spec ours = expected_score(@pool, @sheet.picks)
   spec theirs = expected_score(@pool, other.picks)
   proof score_is_expected(@pool, @stakes, @sheet)
+
+  // The other score is out of the same whole, so it's enough to subtract their tops.
   proof score_is_expected(@pool, @stakes, other)
   proof ratio.order(theirs, ours, other.score.value(), @sheet.score.value(), @stakes.whole.value())
   top = @sheet.score.checked_sub(other.score) else panic("the other sheet scores no more")
