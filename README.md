@@ -33,6 +33,7 @@ Build it with `stet release -o out/knockout`, and try it on a copy of [example.t
 | `odds FILE` | Prints each team's chance of reaching each round, and of the title. |
 | `meetings FILE` | Prints who may meet whom in the matches that aren't over, and how likely that is. |
 | `picks FILE` | Prints the best sheet, with each pick's chance of being right and its expected points. With `--line`, it prints just a line for `[sheets]`, with the name `Best`. |
+| `picks FILE --champion TEAM` | Prints the best sheet on which that team wins the final, and what that choice costs. |
 | `standings FILE` | Prints each entrant's rank and points, and who can still win. |
 | `sheet FILE NAME` | Prints an entrant's sheet, as `picks` prints the best one. |
 | `result FILE WINNER LOSER` | Adds one game to the file, and prints the new odds. With `--series`, it adds a whole series. |
@@ -41,8 +42,30 @@ Build it with `stet release -o out/knockout`, and try it on a copy of [example.t
 or a refusal, and 2 for a wrong command line or a file that can't be read or locked. Neither
 changes the file. It's 3 if the save or the output failed, and then the file may have the result.
 
+## A champion of your choice
+Name the champion, and the rest is filled in as well as it can be:
+
+    $ out/knockout picks example.txt --champion Hares
+    Round         Pick     Over     Chance  Points
+    Quarterfinal  Hares    Otters    55.0%    0.55
+    Quarterfinal  Badgers  Moles     70.0%    0.70
+    Semifinal     Hares    Owls      14.3%    0.50
+    Semifinal     Foxes    Badgers   60.3%    1.21
+    Final         Hares    Foxes      5.2%    0.21
+
+    Champion: Hares
+    Expected score: 3.16
+    Cost of this champion: 3.11
+    $ out/knockout picks example.txt --champion moles --line
+    Best for Moles, Otters, Moles, Owls, Moles, Moles
+
+The cost is the best sheet's expected score less this one's, and it's rounded only after the
+subtraction. Any team that's still in can be chosen, even if its chance was given as zero. An
+unknown team is refused, and so is one that's been knocked out, whose sheet would go
+against a result.
+
 ## From the sheets to the standings
-To go on from above, add a line for each entrant, and one that follows the best sheet:
+To go on with cup.txt from above, add a line for each entrant, and one that follows the best sheet:
 
     $ cat >> cup.txt <<END
     [sheets]
@@ -150,7 +173,12 @@ Stet's own libraries, such as its big numbers, as given.
   team that it picked to lose, and never goes against a result.
 - Each pick's chance and expected points are right, with any upset bonus, and the expected score is
   their sum. [src/scoring.stet](src/scoring.stet) defines what a pick is worth.
-- No other sheet has a higher expected score.
+- Without `--champion`, no other sheet has a higher expected score.
+- With it, the sheet has the team that was named as its champion, and no other sheet with that
+  champion has a higher expected score. In a pool with points for every round, a champion is accepted
+  just when it's a team that's still in.
+- The cost is never below zero, and it and the sheet's expected score add up to exactly the best
+  sheet's.
 
 **The sheets and the standings**
 - Each line of `[sheets]` that's accepted gives one sheet, with just that line's name and picks. It
@@ -179,7 +207,9 @@ for 68 teams, 500 sheets and 15 matches left.
 - Printing: the names beside the numbers, the order of rows, rounding, lowest terms, the word `out`,
   and the sentence with a series' score.
 - The words of each refusal, and its line number.
-- Which sheet is picked when several score the same.
+- Which sheet is picked when several score the same, and so that choosing the best sheet's own
+  champion gives that very sheet.
+- `picks` acts on the options that it's given, and names a chosen champion's line after that team.
 - A crash or a second `result` at the same time doesn't damage the file or lose a saved result.
 
 **Checked on every run.** A division that puts fractions over one bottom leaves nothing over, and no
