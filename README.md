@@ -143,13 +143,14 @@ standings for 68 teams, 500 sheets and 15 matches left take about a second, or t
 games. If every pair's chance in those series also has its own nine-digit denominator, it's about 16.
 
 ## What's proved, and what's tested
-The proofs hold for every pool, in any run that finishes. They start from the file's rows, once
-those are split into cells, and stop at the exact numbers, before those are printed. They take
-Stet's own libraries, such as its big numbers, as given.
+The rules below are proved for every pool, in any run that finishes. The proofs cover the working
+out, and take Stet's own libraries, such as its big numbers, as given. Reading the file's text and
+printing the answers are only tested. So no proof would notice a misread chance, seed, series length
+or number of points, or a line that's taken for a comment.
 
 **The bracket**
 - It has just the teams in `[bracket]`. Any two of them can meet only in the round that their slots
-  lead to, and no result moves a team. A name leads to the one team that has it.
+  lead to, and no result moves a team. No two teams share a name, and a name finds its own team.
 - No pool that's accepted has a series of more than 99 games.
 
 **The odds**
@@ -160,57 +161,62 @@ Stet's own libraries, such as its big numbers, as given.
   far and against each rival that's still in. [src/chances.stet](src/chances.stet) defines that.
 
 **Results**
-- `result` accepts a result just when the file can be read, both teams have reached the same match,
-  and that match isn't over. A file is accepted only if each line of `[results]` passes the same
-  test in its turn.
-- A result counts once, for its winner and in its own match. It can knock out only its loser.
+- If the file has no mistake, a result is accepted when both teams have reached the same match and
+  that match isn't over. Otherwise it's refused. Each line of `[results]` has to pass the same test.
+- Each line of `[results]` counts once, for its winner and in its own match. It can knock out only its
+  loser. In a series, two lines for the same game count as two games.
 - The text that `result` saves is all that was in the file, and then the line for that winner and
   loser, with a line break or a heading before it if it needs one. No other command changes a file.
-- `result` succeeds only if it has saved. It says what it saved before it works out the new odds.
+- `result` succeeds only if it has saved, and reports the save before it works out the new odds.
 
 **The picks**
 - The sheet has one pick for each match, between the teams that it sent there. It never advances a
   team that it picked to lose, and never goes against a result.
-- Each pick's chance and expected points are right, with any upset bonus, and the expected score is
-  their sum. [src/scoring.stet](src/scoring.stet) defines what a pick is worth.
+- A pick's chance is that of its team winning that match, whoever it meets there. Its expected points
+  include any upset bonus, as [src/scoring.stet](src/scoring.stet) defines, and the picks' expected
+  points add up to the sheet's expected score.
 - Without `--champion`, no other sheet has a higher expected score.
-- With it, the sheet has the team that was named as its champion, and no other sheet with that
-  champion has a higher expected score. In a pool with points for every round, a champion is accepted
-  just when it's a team that's still in.
-- The cost is never below zero, and it and the sheet's expected score add up to exactly the best
+- With it, the sheet has your champion, and no other sheet with that champion has a higher expected
+  score. If every round has points, any team that's still in can be chosen, and no other.
+- The cost is never below zero. Add it to the sheet's expected score, and you get exactly the best
   sheet's.
 
 **The sheets and the standings**
-- Each line of `[sheets]` that's accepted gives one sheet, with just that line's name and picks. It
-  has one pick for each match, between the teams that it sent there, and never advances a team that
-  it picked to lose. A result changes no sheet.
-- Each pick's chance and expected points are right, and both are zero if the results rule it out.
+- Each line of `[sheets]` that's accepted gives one sheet, with that line's name and picks. Which
+  match each pick in the line is for is only tested.
+- An entrant's sheet has one pick for each match, between the teams that it sent there, and never
+  advances a team that it picked to lose. A result changes no sheet.
+- Its picks' chances and expected points are worked out as the best sheet's are, and both are zero
+  for a pick that the results rule out.
 - The standings have one row for each entrant. Points is what that sheet has earned, and Expected is
   the sum of what its picks are worth, as [src/scoring.stet](src/scoring.stet) defines them.
 - No way of finishing leaves an entrant below Points or above Most, and some way reaches Most.
-- Win is worked out just when at most 15 matches are left. Then the chances add up to exactly one,
-  and an entrant is out just when no way of finishing leaves them first. How that one is divided
-  among the entrants is only tested.
+- Win is worked out once at most 15 matches are left, and the Win chances add up to exactly one. An
+  entrant is out if no way of finishing leaves them first, alone or tied, and only then. Each
+  entrant's own chance, with ties shared, is only tested.
 
-**Only tested.** One model lists every way that a tournament of eight slots can go. Another, in
-Python, checks every printed cell for random pools of up to 32 slots and series of up to nine games.
-For the standings, it takes those with up to seven matches left. A third checks Points, Most and Win
-for 68 teams, 500 sheets and 15 matches left.
-- Splitting the file into cells, and reading its numbers, its seeds and `[rounds]`.
+**Only tested**
+- Splitting the file into sections, comments and cells, and reading its numbers, its seeds and
+  `[rounds]`.
 - A sound file is accepted, and one that leaves out a pair's chance or lists `#1 Duke` is refused.
   So is one that asks for more than 99 games.
 - A sound sheet is accepted, and a name that an entrant can't have is refused. `sheet` finds the
   entrant that it's asked for, and the line that `picks --line` prints reads back as the best sheet.
-- Each entrant's chance of winning, with ties shared, and the ranks.
+- The ranks in the standings.
 - The line that `result` adds reads back as the same result, and the odds that it prints include it.
 - The list that `meetings` prints, which multiplies two proved chances for each pair.
 - Printing: the names beside the numbers, the order of rows, rounding, lowest terms, the word `out`,
-  and the sentence with a series' score.
+  and the sentence in which `result` says who won, in which round and by what score.
 - The words of each refusal, and its line number.
-- Which sheet is picked when several score the same, and so that choosing the best sheet's own
-  champion gives that very sheet.
+- Which sheet is picked when several score the same. Choosing the best sheet's own champion gives
+  that very sheet.
 - `picks` acts on the options that it's given, and names a chosen champion's line after that team.
 - A crash or a second `result` at the same time doesn't damage the file or lose a saved result.
 
-**Checked on every run.** A division that puts fractions over one bottom leaves nothing over, and no
-chance is above one. If either were false, the command would stop rather than print a wrong number.
+The tests compare the program with three simpler models. One lists every way that a tournament of
+eight slots can go. Another, in Python, checks every printed cell for random pools of up to 32 slots
+and series of up to nine games, and their standings if at most seven matches are left. A third checks
+Points, Most and Win for 68 teams, 500 sheets and 15 matches left.
+
+**Checked on every run.** No chance is above one, and putting fractions over a common denominator
+loses nothing. If either were false, the command would stop rather than print a wrong number.
