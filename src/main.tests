@@ -686,3 +686,22 @@ test "a chosen champion's line stands beside the best one in the standings" with
     ])
   })
 }
+
+test "a sheet that has landed among the results is told where it goes" with scenarios {
+  added = """
+    [sheets]
+    Ann, Hares, Badgers, Owls, Foxes, Owls
+
+    [results]
+    Otters, beat, Hares
+    Best, Otters, Badgers, Owls, Foxes, Owls
+
+    """
+  with_tool(() => {
+    expect_mistake(
+      concat([example, added]).utf8_lossy(),
+      `line 32: expected a result such as "Owls, beat, Foxes" or "Owls, knocked out, Foxes", `
+        + "and a sheet goes under [sheets]",
+    )
+  })
+}
