@@ -2,6 +2,7 @@ import ./advice { Advice }
 import ./model { Model, Sample }
 import ./pool
 import ./report
+import ./sections { Mistake }
 
 const six_teams = """
   [bracket]
@@ -102,4 +103,11 @@ test "the line for the best sheet reads back as that sheet" (sample: Sample) {
   best = Advice(parsed).sheet
   expect pool.parse("{text}[sheets]\n{report.picks_line(parsed)}").entries
     == [Entry { name: "Best", champion: best.champion, picks: best.picks }]
+}
+
+test "a sheet of any length that's among the results is told where it goes" (sample: Sample) {
+  text = Model(sample).text()
+  expect pool.parse(text + report.picks_line(pool.parse(text))) fails Mistake { line, message }
+    and line == text.count("\n") + 1
+    and message.contains("a sheet goes under [sheets]")
 }

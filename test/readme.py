@@ -24,18 +24,24 @@ def run(command):
     return ran.stdout.strip("\n")
 
 
-def follow_examples():
+def follow_examples(ending):
+    """Any file that an example adds to is first given this ending."""
     for command, shown in EXAMPLES:
+        for name in re.findall(r"(?:>>|tee -a) (\S+)", command):
+            Path(name).write_bytes(Path(name).read_bytes().rstrip() + ending.encode())
         printed = run(command)
-        assert printed == shown, f"{command}\ngave\n{printed}\nand not\n{shown}"
+        assert printed == shown, f"after {ending!r}, {command}\ngave\n{printed}\nand not\n{shown}"
 
 
 os.mkdir("out")
 os.symlink(os.environ["PROGRAM"], "out/knockout")
 shutil.copy(PROJECT / "example.txt", "example.txt")
 
-# The reader's own pool ends up with just its real entrants.
-follow_examples()
-rows = [line.split() for line in run("out/knockout standings cup.txt").splitlines()[1:]]
-wins = {row[1]: row[-1] for row in rows}
-assert sorted(wins) == ["Ann", "Bob", "Cy", "Dee"] and wins["Ann"] == "35.6%", wins
+# However it ended, the reader's own pool is left with all of its real entrants, and no others.
+headings = [f"\n[{name}]" for name in ["bracket", "rounds", "chances", "results", "sheets"]]
+for last_line in ["", "\n# a comment", *headings]:
+    for line_end in ["", "\n", "\r\n", "\r"]:
+        follow_examples(last_line + line_end)
+        rows = [line.split() for line in run("out/knockout standings cup.txt").splitlines()[1:]]
+        wins = {row[1]: row[-1] for row in rows}
+        assert sorted(wins) == ["Ann", "Bob", "Cy", "Dee"] and wins["Ann"] == "35.6%", wins
