@@ -65,24 +65,18 @@ unknown team is refused, and so is one that's been knocked out, whose sheet woul
 against a result.
 
 ## From the sheets to the standings
-To go on with cup.txt from above, add a line for each entrant, and one that follows the best sheet:
+To go on with cup.txt from above, add a line for each entrant:
 
-    $ cat >> cup.txt <<END
-    [sheets]
-    Ann, Hares, Badgers, Owls, Foxes, Owls
-    Bob, Otters, Moles, Otters, Moles, Otters
-    Cy, Otters, Badgers, Owls, Badgers, Badgers
-    Dee, Hares, Moles, Hares, Foxes, Hares
-    END
-    $ out/knockout picks cup.txt --line | tee -a cup.txt
-    Best, Otters, Badgers, Owls, Foxes, Owls
+    $ printf '\n[sheets]\n%s\n' "Ann, Hares, Badgers, Owls, Foxes, Owls" >> cup.txt
+    $ printf '\n[sheets]\n%s\n' "Bob, Otters, Moles, Otters, Moles, Otters" >> cup.txt
+    $ printf '\n[sheets]\n%s\n' "Cy, Otters, Badgers, Owls, Badgers, Badgers" >> cup.txt
+    $ printf '\n[sheets]\n%s\n' "Dee, Hares, Moles, Hares, Foxes, Hares" >> cup.txt
     $ out/knockout standings cup.txt
     Rank  Entrant  Champion  Points  Expected   Most    Win
-    1     Best     Owls        2.00      7.48  11.00  67.7%
-    1     Cy       Badgers     2.00      5.70  11.50  13.9%
-    1     Bob      Otters      2.00      3.89  16.00  18.4%
-    4     Ann      Owls        0.00      5.48   9.00    out
-    4     Dee      Hares       0.00      1.81   4.00    out
+    1     Cy       Badgers     2.00      5.70  11.50  40.2%
+    1     Bob      Otters      2.00      3.89  16.00  22.1%
+    3     Ann      Owls        0.00      5.48   9.00  35.6%
+    3     Dee      Hares       0.00      1.81   4.00   2.0%
     $ out/knockout sheet cup.txt ann
     Round         Pick     Over     Chance  Points
     Quarterfinal  Hares    Otters       0%    0.00
@@ -106,6 +100,26 @@ To go on with cup.txt from above, add a line for each entrant, and one that foll
 A way of finishing is any that agrees with the results, even if its chance was given as zero. So an
 entrant who needs such a way has a Win of 0%, and isn't `out`. `standings` is refused if there are
 no sheets, and `sheet` if nobody has that name.
+
+That `printf` starts a new line and repeats the heading, so it works however the file ends. **Don't
+hold the file open, as `cat >> cup.txt` does, while `result` runs.** `result` replaces the file, so
+whatever you type after that is lost.
+
+### Trying the best sheet
+Every line of `[sheets]` is an entrant. So the `Best` line from `picks --line` counts as an entrant
+too, and it knows the results so far, which the real entrants didn't. Try it only on a copy:
+
+    $ cp cup.txt trial.txt
+    $ printf '\n[sheets]\n%s\n' "$(out/knockout picks cup.txt --line)" >> trial.txt
+    $ out/knockout standings trial.txt
+    Rank  Entrant  Champion  Points  Expected   Most    Win
+    1     Best     Owls        2.00      7.48  11.00  67.7%
+    1     Cy       Badgers     2.00      5.70  11.50  13.9%
+    1     Bob      Otters      2.00      3.89  16.00  18.4%
+    4     Ann      Owls        0.00      5.48   9.00    out
+    4     Dee      Hares       0.00      1.81   4.00    out
+
+Ann is `out` here only because of `Best`. In the real pool, she has 35.6%.
 
 ## The file
 It's plain text in sections, with commas between cells. Case doesn't matter, and a line that starts
@@ -211,6 +225,7 @@ or number of points, or a line that's taken for a comment.
 - Which sheet is picked when several score the same. Choosing the best sheet's own champion gives
   that very sheet.
 - `picks` acts on the options that it's given, and names a chosen champion's line after that team.
+- The examples above print what's shown, and add their sheets however the file ends.
 - A crash or a second `result` at the same time doesn't damage the file or lose a saved result.
 
 The tests compare the program with three simpler models. One lists every way that a tournament of

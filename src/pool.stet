@@ -201,7 +201,8 @@ fn Pool.read_result(edit self, row: Row) {
   spec after = after_result(old @bracket, typed(old @teams, row))
   claim if succeeds { after == @bracket } else { after is none }
 
-  usage = "expected a result such as \"Owls, beat, Foxes\" or \"Owls, knocked out, Foxes\""
+  usage = `expected a result such as "Owls, beat, Foxes" or "Owls, knocked out, Foxes", `
+    + "and a sheet goes under [sheets]"
   [winner, word, loser] = row.cells else fail row.mistake(usage)
   extent = Extent.all.first_where(known => word.equals_no_case_ascii(verb(known)))
     else fail row.mistake(usage)

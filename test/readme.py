@@ -10,9 +10,9 @@ PROJECT = Path(__file__).resolve().parent.parent
 
 # Each command that's shown after a prompt, and the lines below it, which are what it prints.
 EXAMPLES = [
-    (re.sub(r"(?m)^    ", "", command), re.sub(r"(?m)^    ", "", shown).strip("\n"))
+    (command, re.sub(r"(?m)^    ", "", shown).strip("\n"))
     for command, shown in re.findall(
-        r"(?m)^    \$ (.*<<END\n(?:.*\n)*?    END|.*)\n((?:    (?!\$ ).*\n|\n)*)",
+        r"(?m)^    \$ (.*)\n((?:    (?!\$ ).*\n|\n)*)",
         (PROJECT / "README.md").read_text(encoding="utf-8"),
     )
 ]
