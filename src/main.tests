@@ -705,3 +705,48 @@ test "a sheet that has landed among the results is told where it goes" with scen
     )
   })
 }
+
+test "a setting in a round's name is refused, however it's spaced" with scenarios {
+  name = each("Final best\u{a0}of 5", "Final best  of 5", "Final best of\u{a0}5")
+  with_tool(() => {
+    expect_mistake(
+      final_of("5").replace("Final, best of 5", name),
+      `line 5: "best of" is part of this round's name, so give it its own cell, after a comma`,
+    )
+  })
+}
+
+test "a pasted name can be typed, and is printed and saved as it's listed" with scenarios {
+  text = """
+    [bracket]
+    Red\u{a0}Sox
+    Foxes
+    [rounds]
+    Final, best  of\u{a0}3
+    [chances]
+    vs, Foxes
+    Red \u{2009}Sox, 60%
+
+    """
+  with_tool(() => {
+    write_file("cup", text)
+    expect run_command("result cup 'red sox' Foxes") == printed([
+      "Final: Red\u{a0}Sox beat Foxes, which makes it 1-0.",
+      "",
+      "Team     Title",
+      "Red\u{a0}Sox  84.0%",
+      "Foxes    16.0%",
+    ])
+    expect read_file("cup") == "{text}\n[results]\nRed\u{a0}Sox, beat, Foxes\n"
+  })
+}
+
+test "a sheet that's pasted again with two spaces isn't a second entrant" with scenarios {
+  sheets = "[sheets]\nAnn Lee, Owls\nBob, Foxes\nAnn  Lee, Owls\n"
+  with_tool(() => {
+    expect_mistake(
+      final_of("1").replace("best of", "points") + sheets,
+      "line 12: Ann  Lee is in [sheets] twice",
+    )
+  })
+}
