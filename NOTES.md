@@ -23,6 +23,7 @@
     higher expected score. It's a recommended sheet, so rules 5 and 8 hold for it too.
 15. The cost of a champion is never below zero, and the sheet's expected score and the cost add up to
     exactly the best sheet's.
+16. The kind and number of spaces between words never change a chance, a score or who's in the pool.
 
 ## Other rules
 - Games are independent, and a pair's chance is the same in every game. Results don't change it.
@@ -46,7 +47,8 @@
 - A pick that's blank, `bye` or no team's name is a wrong pick like any other. Of several wrong picks
   in a line, the first is reported.
 - Two entrants' names are the same if they'd be the same as teams' names: case doesn't count, nor
-  how an accent was typed.
+  the kind and number of spaces, nor how an accent was typed.
+- A space is any of Unicode's space separators. A tab or a zero-width space between words isn't one.
 - A series that has begun counts as a match that's left, and either team can still win it.
 - `standings` reports that there are no sheets, and `sheet` an unknown name, before missing points.
 - Each printed number is rounded by itself, so a rounded column may not add up to its exact total.

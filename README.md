@@ -127,6 +127,10 @@ with `#` is a comment. But in `[bracket]` and `[sheets]`, a line that starts wit
 once a digit from 0 to 9 is refused, so that `#1 Duke` or `#1 Fan` isn't left out. A space after the
 `#` makes it a comment. The rule goes no further: `#Sales` is read as a comment.
 
+Inside a cell, or a name on the command line, a run of spaces of any kind, such as a pasted no-break
+space, counts as one ordinary space. Names that differ only in that way are one name, which is
+printed and saved as the line that lists it spells it.
+
 - **`[bracket]`** lists the slots from top to bottom: 2, 4, 8 or any other power of two. Each is
   `bye`, or a team and its seed, as in `Owls, 1`. Only upset bonuses, and names that start with
   `[`, need seeds.
@@ -212,6 +216,7 @@ or number of points, or a line that's taken for a comment.
 **Only tested**
 - Splitting the file into sections, comments and cells, and reading its numbers, its seeds and
   `[rounds]`.
+- Which spellings count as the same name, and that the spaces between words change no answer.
 - A sound file is accepted, and one that leaves out a pair's chance or lists `#1 Duke` is refused.
   So is one that asks for more than 99 games.
 - A sound sheet is accepted, and a name that an entrant can't have is refused. `sheet` finds the

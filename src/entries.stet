@@ -1,10 +1,10 @@
 // Reads the [sheets] section: each entrant's name and picks.
-import unicode
 import ./bracket { Bracket, Round, Team }
 import ./rounds { Rules }
 import ./sections { Row }
 import ./sheet { Pick, fills }
 import ./teams { Teams }
+import ./words { name_key }
 
 // An entrant's sheet. Its picks are in the same order as a `Sheet`'s.
 pub type Entry {
@@ -30,9 +30,7 @@ pub spec fn are_listed_in(entries: [Entry], rows: [Row], teams: Teams) -> Bool {
   entries.size == rows.size and every at, entry in entries { entry.is_listed_in(rows[at], teams) }
 }
 
-pub fn Entry.is_called(self, name: Str) -> Bool {
-  unicode.name_key(@name) == unicode.name_key(name)
-}
+pub fn Entry.is_called(self, name: Str) -> Bool { name_key(@name) == name_key(name) }
 
 pub fn read(rows: [Row], teams: Teams, rules: [Rules], bracket: Bracket) -> List<Entry> {
   require bracket.first() == 0 and bracket.end() == teams.count()
@@ -49,7 +47,7 @@ pub fn read(rows: [Row], teams: Teams, rules: [Rules], bracket: Bracket) -> List
       fail row.mistake("an entrant's name can't hold a control character")
     }
 
-    if not names.add(unicode.name_key(name)) { fail row.mistake("{name} is in [sheets] twice") }
+    if not names.add(name_key(name)) { fail row.mistake("{name} is in [sheets] twice") }
     entries.push(read_entry(row, teams, rules, bracket))
   }
 

@@ -8,6 +8,7 @@ import ./rounds { Rules }
 import ./sections { Mistake, Row, Section }
 import ./sheet { fills }
 import ./teams { Teams }
+import ./words { single_spaced }
 
 pub type Pool {
   pub readonly teams: Teams,
@@ -44,7 +45,8 @@ pub spec fn named(teams: Teams, winner: Str, loser: Str, extent: Extent) -> Resu
 
 // The result that a row of [results] gives, if it's well formed.
 pub spec fn typed(teams: Teams, row: Row) -> Result? {
-  [winner, word, loser] = row.cells else return none
+  [winner, middle, loser] = row.cells else return none
+  word = single_spaced(middle)
   if word.equals_no_case_ascii("beat") { return named(teams, winner, loser, :game) }
   if word.equals_no_case_ascii("knocked out") { return named(teams, winner, loser, :series) }
   none
@@ -203,7 +205,8 @@ fn Pool.read_result(edit self, row: Row) {
 
   usage = `expected a result such as "Owls, beat, Foxes" or "Owls, knocked out, Foxes", `
     + "and a sheet goes under [sheets]"
-  [winner, word, loser] = row.cells else fail row.mistake(usage)
+  [winner, middle, loser] = row.cells else fail row.mistake(usage)
+  word = single_spaced(middle)
   extent = Extent.all.first_where(known => word.equals_no_case_ascii(verb(known)))
     else fail row.mistake(usage)
   _ = @record(@result_of(winner, loser, extent)) catch refused { fail row.mistake(refused.why) }

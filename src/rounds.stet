@@ -3,6 +3,7 @@ import ./fraction { Fraction }
 import ./sections { Mistake, Row }
 import ./series { WinsNeeded }
 import ./teams { Teams }
+import ./words { single_spaced }
 
 // A mistyped length would otherwise look like a hang.
 const max_games = 99
@@ -75,7 +76,7 @@ fn read_round(row: Row, teams: Teams) -> Rules {
 
     seen.push(setting)
 
-    value = cell[setting.label.size..].trim()
+    value = copy single_spaced(cell)[setting.label.size..].trim()
     match setting {
       :best_of => rules.wins_needed = wins_needed(row, value)
       :points => rules.points = amount(row, value)
@@ -103,12 +104,13 @@ fn read_round(row: Row, teams: Teams) -> Rules {
 }
 
 fn setting_of(cell: Str) -> Setting? {
-  Setting.all.first_where(setting => cell.lower_ascii().starts_with(setting.label))
+  plain = single_spaced(cell).lower_ascii()
+  Setting.all.first_where(setting => plain.starts_with(setting.label))
 }
 
 // The name has this setting's label and then a number, as in "Final (best-of-5)".
 fn Setting.is_in(self, name: Str) -> Bool {
-  plain = name.lower_ascii().replace("-", " ")
+  plain = single_spaced(name).lower_ascii().replace("-", " ")
   plain.split_text(@label).list()[1..].any(rest => {
     rest.trim().trim_prefix(".").get(0) is some(first) and first.is_digit()
   })

@@ -1,7 +1,7 @@
 // Reads the [bracket] section: who's playing, and where the byes are.
-import unicode
 import ./bracket { Team, teams_in }
 import ./sections { Mistake, Row }
+import ./words { name_key }
 
 pub type Seed = Int where it >= 1
 
@@ -16,9 +16,9 @@ pub type Teams {
 
   // A name leads to the team that has it, so no two teams share one.
   claim every key, team in @by_key {
-    team < @entrants.size and unicode.name_key(@entrants[team].name) == key
+    team < @entrants.size and name_key(@entrants[team].name) == key
   }
-  claim every team, entrant in @entrants { @by_key.get(unicode.name_key(entrant.name)) == team }
+  claim every team, entrant in @entrants { @by_key.get(name_key(entrant.name)) == team }
 
 pub fn Teams.count(self) -> Size { @entrants.size }
 
@@ -27,10 +27,10 @@ pub fn Teams.name(self, team: Team) -> Str { @entrants[team].name }
 pub fn Teams.find(self, name: Str) -> Team? {
   claim if result is some(team) { team < @entrants.size }
   claim every team, entrant in @entrants {
-    (result == team) == (unicode.name_key(entrant.name) == unicode.name_key(name))
+    (result == team) == (name_key(entrant.name) == name_key(name))
   }
 
-  @by_key.get(unicode.name_key(name))
+  @by_key.get(name_key(name))
 }
 
 // Finds a team that a later section names.
@@ -38,7 +38,7 @@ pub fn Teams.named_in(self, row: Row, name: Str) -> Team {
   @find(name) else fail row.mistake(unknown(name))
 }
 
-pub fn is_bye(name: Str) -> Bool { unicode.name_key(name) == "bye" }
+pub fn is_bye(name: Str) -> Bool { name_key(name) == "bye" }
 
 // Says why a name leads to no team.
 pub fn unknown(name: Str) -> Text {
@@ -106,7 +106,7 @@ fn Teams.add(edit self, row: Row) {
     seed = parse_seed(cell) else fail row.mistake("a seed is a whole number from 1, not \"{cell}\"")
   }
 
-  @by_key[unicode.name_key(name)] = @count()
+  @by_key[name_key(name)] = @count()
   @entrants.push(Entrant { name, seed })
   @slots.push(true)
 }
