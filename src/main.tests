@@ -855,3 +855,14 @@ test "the spaces between words hide no mistake" (seed: Int) with scenarios {
     }
   })
 }
+
+test "rounds that are listed from the final down are refused" with scenarios {
+  var lines = example.utf8_lossy().lines().map(line => "{line}\n")
+  lines.swap(14, 16)
+  with_tool(() => {
+    expect_mistake(
+      lines.join(""),
+      "line 16: Semifinal comes before Final, so list [rounds] from the first round to the last",
+    )
+  })
+}
