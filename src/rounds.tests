@@ -80,3 +80,31 @@ test "a whole number is too long a series, however many digits it has" {
     }
   }
 }
+
+// A round's name, and how many teams it says are left.
+table Label | text: Str      | teams_left: Int? {
+  quarter   | "QUARTERFINAL" | 8
+  semi      | "semiFinal"    | 4
+  final     | "Final"        | 2
+  plural    | "Semifinals"   | none
+  longer    | "Grand Final"  | none
+}
+
+test "rounds are refused at the first name that has more teams left than one above it" {
+  labels = [each(Label.all), each(Label.all), each(Label.all), each(Label.all)]
+  var fewest = 16, wrong_lines = List<Size>()
+  for at, label in labels {
+    left = label.teams_left else continue
+    if left > fewest { wrong_lines.push(19 + at) } else { fewest = left }
+  }
+
+  names = labels.map(label => label.text)
+  found = parse(names.join("\n"), "a\nb" + "\nbye".repeat(14)) catch mistake {
+    expect wrong_lines.first() is some(line) and mistake.line == line
+    expect mistake.message.ends_with("from the first round to the last")
+    return
+  }
+
+  expect wrong_lines.is_empty()
+  expect found.map(rules => rules.name).join("\n") == names.join("\n")
+}
