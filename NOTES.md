@@ -37,6 +37,7 @@
 - A series is the best of an odd number of games. Its points are earned once, not for each game.
 - A round whose name holds a setting and a number, as in `Final best of 5`, is refused unless its
   line gives that setting too. Other words in a name, such as `Bo5`, are just a name.
+- Two rounds may have the same name, even `Final`.
 - If a pair's chance is given both ways, the two have to add up to exactly one.
 - Between sheets that score the same, the likelier winner is picked, and then the upper team,
   starting from the final. That goes for sheets with a chosen champion too.

@@ -134,8 +134,10 @@ printed and saved as the line that lists it spells it.
 - **`[bracket]`** lists the slots from top to bottom: 2, 4, 8 or any other power of two. Each is
   `bye`, or a team and its seed, as in `Owls, 1`. Only upset bonuses, and names that start with
   `[`, need seeds.
-- **`[rounds]`** has a line for each round: its name, and then any of the settings below. Without
-  this section, every match is a single game.
+- **`[rounds]`** has a line for each round, from the first round to the last: its name, and then any
+  of the settings below. Rounds called exactly `Quarterfinal`, `Semifinal` or `Final`, in any case,
+  must come in that order. No other name is checked. Without this section, every match is a single
+  game.
   - `best of 5` makes it a series, of at most 99 games.
   - `points 2` is what a right pick earns. `picks`, `standings` and `sheet` need it for every round.
   - `upset 1` is a bonus if the pick beats a team with a better seed.
@@ -218,7 +220,7 @@ or number of points, or a line that's taken for a comment.
   `[rounds]`.
 - Which spellings count as the same name, and that the spaces between words change no answer.
 - A sound file is accepted, and one that leaves out a pair's chance or lists `#1 Duke` is refused.
-  So is one that asks for more than 99 games.
+  So is one that asks for more than 99 games, or has `Final` above `Semifinal`.
 - A sound sheet is accepted, and a name that an entrant can't have is refused. `sheet` finds the
   entrant that it's asked for, and the line that `picks --line` prints reads back as the best sheet.
 - The ranks in the standings.

@@ -40,7 +40,25 @@ pub fn read(rows: [Row], teams: Teams) -> List<Rules> {
     }
   }
 
-  rows.map(row => read_round(row, teams))
+  listed = rows.map(row => read_round(row, teams))
+  check_order(rows)
+  listed
+}
+
+// No other name is checked, since names can't always show the order.
+const ordered_names: List<Text> = ["Quarterfinal", "Semifinal", "Final"]
+
+fn check_order(rows: [Row]) {
+  var latest = 0
+  for row in rows {
+    stage = ordered_names.find_where(name => row.cells[0].equals_no_case_ascii(name)) else continue
+    if stage < latest {
+      order = "{ordered_names[stage]} comes before {ordered_names[latest]}"
+      fail row.mistake("{order}, so list [rounds] from the first round to the last")
+    }
+
+    latest = stage
+  }
 }
 
 fn usual_name(round: Int, count: Int) -> Text {
