@@ -866,3 +866,10 @@ test "rounds that are listed from the final down are refused" with scenarios {
     )
   })
 }
+
+test "a comment that ends in a lone carriage return doesn't hide a result" with scenarios {
+  with_tool(() => {
+    write_file("cup", "{final_of("1")}[results]\n# Monday\rFoxes, beat, Owls\n")
+    expect run_command("odds cup") == printed(["Team   Title", "Foxes   100%", "Owls     out"])
+  })
+}
