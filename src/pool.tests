@@ -1,3 +1,4 @@
+import sim
 import tasks
 import ./model { Model, Sample }
 
@@ -223,4 +224,48 @@ test "bye is still allowed where it isn't a team" {
   expect parse(three_teams.replace("bye", "Bye, 4")) == parse(three_teams)
   expect parse(three_teams.replace(", Foxes", "bye, Foxes")) == parse(three_teams)
   expect parse(three_teams.replace("Owls", each("Byes", "Goodbye", "Bye Bye"))) succeeds
+}
+
+const line_ends: List<Text> = ["\n", "\r\n", "\r"]
+
+// Gives each line its own kind of end.
+fn with_any_ends(lines: [Str]) -> Text {
+  var text = ""
+  for line in lines {
+    text += line
+
+    // Here a line feed would be the second half of the last line's end.
+    text += sim.one_of(if text.ends_with("\r") { line_ends[1..] } else { line_ends[..] })
+  }
+
+  text
+}
+
+test "the kind of line end changes no pool and no line number" (sample: Sample) {
+  plain = Model(sample).text()
+  var lines = List<Str>()
+  for line in plain.lines() {
+    for _ in 0..Sim.below(3) {
+      lines.push(if Sim.below(2) == 0 { "# Monday" } else { "" })
+    }
+
+    lines.push(line)
+  }
+
+  expect parse(with_any_ends(lines)) == parse(plain)
+
+  at = Sim.below(lines.size)
+  lines.insert(at, "[oops]")
+  expect parse(with_any_ends(lines)) fails Mistake { line, .. } and line == at + 1
+}
+
+test "results are only added to the end, and read back, whatever the line ends" (extent: Extent) {
+  last = each("", "# end", "[results]", "[results]\n# end", "[results]\n[rounds]")
+  plain = three_teams + last
+  before = with_any_ends(plain.lines())
+  first = enter(before, "Hares", "Foxes", extent)
+  second = enter(first.text, "Hares", "Owls", extent)
+  expect first.text.starts_with(before) and second.text.starts_with(first.text)
+  expect parse(second.text)
+    == with_results("Hares, {verb(extent)}, Foxes\nHares, {verb(extent)}, Owls")
 }
