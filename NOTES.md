@@ -23,7 +23,8 @@
     higher expected score. It's a recommended sheet, so rules 5 and 8 hold for it too.
 15. The cost of a champion is never below zero, and the sheet's expected score and the cost add up to
     exactly the best sheet's.
-16. The kind and number of spaces between words never change a chance, a score or who's in the pool.
+16. The kind and number of spaces between words, and the kind of line end, never change a chance, a
+    score or who's in the pool.
 
 ## Other rules
 - Games are independent, and a pair's chance is the same in every game. Results don't change it.
@@ -56,5 +57,7 @@
   Only what's impossible is shown as 0%, and only what's certain as 100%.
 - Entering the same game twice in a series counts as two games, so `result` prints the score
   as soon as it has saved, before it works out the odds. Stopping it after that doesn't undo the game.
+- `result` ends the lines that it adds with CR LF if the file has that anywhere, and otherwise with a
+  line feed, even if the file's own lines end in lone carriage returns.
 - A mistake anywhere in the file, even in an old result, stops every command until it's mended.
   If there are several, one is reported at a time.

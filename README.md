@@ -127,6 +127,8 @@ with `#` is a comment. But in `[bracket]` and `[sheets]`, a line that starts wit
 once a digit from 0 to 9 is refused, so that `#1 Duke` or `#1 Fan` isn't left out. A space after the
 `#` makes it a comment. The rule goes no further: `#Sales` is read as a comment.
 
+A line ends at a line feed, a carriage return, or the two together, and a file may mix them.
+
 Inside a cell, or a name on the command line, a run of spaces of any kind, such as a pasted no-break
 space, counts as one ordinary space. Names that differ only in that way are one name, which is
 printed and saved as the line that lists it spells it.
@@ -186,7 +188,7 @@ or number of points, or a line that's taken for a comment.
 - Each line of `[results]` counts once, for its winner and in its own match. It can knock out only its
   loser. In a series, two lines for the same game count as two games.
 - The text that `result` saves is all that was in the file, and then the line for that winner and
-  loser, with a line break or a heading before it if it needs one. No other command changes a file.
+  loser. A line break or a heading may come between them. No other command changes a file.
 - `result` succeeds only if it has saved, and reports the save before it works out the new odds.
 
 **The picks**
@@ -216,9 +218,10 @@ or number of points, or a line that's taken for a comment.
   entrant's own chance, with ties shared, is only tested.
 
 **Only tested**
-- Splitting the file into sections, comments and cells, and reading its numbers, its seeds and
-  `[rounds]`.
-- Which spellings count as the same name, and that the spaces between words change no answer.
+- Splitting the file into lines, sections, comments and cells, and reading its numbers, its seeds
+  and `[rounds]`.
+- Which spellings count as the same name. Neither the spaces between words nor the kind of line end
+  changes an answer.
 - A sound file is accepted, and one that leaves out a pair's chance or lists `#1 Duke` is refused.
   So is one that asks for more than 99 games, or has `Final` above `Semifinal`.
 - A sound sheet is accepted, and a name that an entrant can't have is refused. `sheet` finds the

@@ -24,7 +24,7 @@ pub fn Sections.rows_of(self, section: Section) -> List<Row> {
 
 pub fn split(text: Str) -> Sections {
   var found = Sections { rows: [], last: none }
-  for index, content in text.trim_prefix("\u{feff}").lines() {
+  for index, content in lines_of(text.trim_prefix("\u{feff}")) {
     line = index + 1
     cells = cells_of(content)
     if cells.is_empty() { continue }
@@ -56,6 +56,9 @@ pub fn split(text: Str) -> Sections {
 
   found
 }
+
+// A line ends at a line feed, a carriage return, or the two together.
+fn lines_of(text: Str) -> List<Str> { text.lines().flat_map(line => line.split('\r').list()) }
 
 // Blank cells at the end are dropped, since a spreadsheet pads every row with them.
 fn cells_of(line: Str) -> List<Text> {
