@@ -873,3 +873,13 @@ test "a comment that ends in a lone carriage return doesn't hide a result" with 
     expect run_command("odds cup") == printed(["Team   Title", "Foxes   100%", "Owls     out"])
   })
 }
+
+test "a round called Best of the West is told which words it can't start with" with scenarios {
+  with_tool(() => {
+    expect_mistake(
+      final_of("1").replace("Final, best of 1", "Best of the West, points 4"),
+      "line 5: a round's line starts with its name, as in: Final, best of 3, points 4 "
+        + `(a round's name can't start with "best of")`,
+    )
+  })
+}
