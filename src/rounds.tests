@@ -108,3 +108,21 @@ test "rounds are refused at the first name that has more teams left than one abo
   expect wrong_lines.is_empty()
   expect found.map(rules => rules.name).join("\n") == names.join("\n")
 }
+
+test "a name is refused for a setting's words just at its start, and is told which" {
+  words = each("best of", "points", "upset", "per seed")
+  written = each(words, words.upper_ascii(), words.replace(" ", "\u{a0} "))
+  (rest, settings) = (each("five", "the West", "Final"), each("", ", points 4"))
+  for name in ["{written} {rest}", "{written}\u{3000}{rest}", "{written} 3"] {
+    said = complaint(name + settings)
+    expect said.starts_with("a round's line starts with its name")
+    expect said.contains("a round's name can't start with \"{words}\"")
+  }
+
+  for name in ["Final {written} {rest}", "{written}s {rest}", "{written}"] {
+    expect parse(name + settings)[0].name == name and parse(name + settings)[0].wins_needed == 1
+  }
+}
+
+expect complaint(", points 1")
+  == "a round's line starts with its name, as in: Final, best of 3, points 4"
