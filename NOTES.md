@@ -37,7 +37,8 @@
 - A bracket has at least two teams. Teams may share a seed, and a win between equal seeds is no upset.
 - A series is the best of an odd number of games. Its points are earned once, not for each game.
 - A round whose name holds a setting and a number, as in `Final best of 5`, is refused unless its
-  line gives that setting too. Other words in a name, such as `Bo5`, are just a name.
+  line gives that setting too. Other words, such as `Bo5`, are just a name, unless the name starts
+  with a setting's words.
 - Two rounds may have the same name, even `Final`.
 - If a pair's chance is given both ways, the two have to add up to exactly one.
 - Between sheets that score the same, the likelier winner is picked, and then the upper team,

@@ -156,6 +156,11 @@ A team's name can't start with `#`, or hold a comma or a control character. It c
 case, which is an empty slot even if it has a seed. A name that starts with `[` needs a seed, as in
 `[IT] Owls, 1`, or it's read as a heading.
 
+A round's name can't start with `best of`, `points`, `upset` or `per seed` and then a space. So
+`Best of the West` and `Upset Saturday` are refused, since they can't be told from a line with no
+name, such as `best of five`. `Final best of 5` is refused for its missing comma, but
+`Final best of five` is just a name, and doesn't make the round a series.
+
 An entrant's name can't be blank or another entrant's, start with `#`, or hold a comma or a control
 character. It may be a team's name, or `Bye`.
 

@@ -75,8 +75,10 @@ fn read_round(row: Row, teams: Teams) -> Rules {
 
   // Otherwise a line with no name would silently lose its first setting.
   name = row.cells[0]
-  if name.is_empty() or setting_of(name) is not none {
-    fail row.mistake("a round's line starts with its name, as in: Final, best of 3, points 4")
+  usage = "a round's line starts with its name, as in: Final, best of 3, points 4"
+  if name.is_empty() { fail row.mistake(usage) }
+  if setting_of(name) is some(setting) {
+    fail row.mistake("{usage} (a round's name can't start with \"{setting.label.trim()}\")")
   }
 
   if name.chars.any(letter => letter.is_unsafe_to_print()) {
