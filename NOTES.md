@@ -1,8 +1,7 @@
 # Notes
 
 ## Open questions about the spec
-- Should `picks --champion` print a sheet for a team that's been knocked out? Its ticket refuses only
-  an unknown team, but any such sheet goes against a result, which rule 8 forbids. So it's refused.
+None.
 
 ## Rules that must always hold
 1. The title chances add up to exactly one.
@@ -25,6 +24,7 @@
     exactly the best sheet's.
 16. The kind and number of spaces between words, and the kind of line end, never change a chance, a
     score or who's in the pool.
+17. A champion that's been knocked out is refused, also with `--line`.
 
 ## Other rules
 - Games are independent, and a pair's chance is the same in every game. Results don't change it.

@@ -61,8 +61,8 @@ Name the champion, and the rest is filled in as well as it can be:
 
 The cost is the best sheet's expected score less this one's, and it's rounded only after the
 subtraction. Any team that's still in can be chosen, even if its chance was given as zero. An
-unknown team is refused, and so is one that's been knocked out, whose sheet would go
-against a result.
+unknown team is refused, and so is one that's been knocked out, whose sheet would go against a
+result. That's so with `--line` too.
 
 ## From the sheets to the standings
 To go on with cup.txt from above, add a line for each entrant:

@@ -676,6 +676,14 @@ test "a champion that's unknown or knocked out is refused, before missing points
   })
 }
 
+test "the loser of the final gets no line as champion" with scenarios {
+  with_tool(() => {
+    write_file("cup", "{final_of("1")}[results]\nFoxes, beat, Owls\n")
+    expect run_command("picks cup --champion owls --line")
+      == refused(1, "refused: Owls can't be the champion: it's been knocked out")
+  })
+}
+
 test "a chosen champion's line stands beside the best one in the standings" with scenarios {
   with_tool(() => {
     best = run_command("picks trio --line").stdout
