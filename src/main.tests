@@ -6,34 +6,12 @@ import server/scenarios {
   CommandResult, check_all_or_nothing, check_concurrent, read_file, run_command, start_command,
   write_file,
 }
+import ./commands/helpers { expect_mistake, not_a_team, printed, refused, with_cup }
+import ./commands/pools { example, four_teams, office_cup, one_match, otters_lead, trio }
 
-const example: [u8] = embed "../example.txt"
-
-// Small enough to check by hand.
-const trio = """
-  [bracket]
-  Owls, 1
-  bye
-  Foxes, 2
-  Hares, 3
-  [rounds]
-  Semifinal, points 1, upset 1
-  Final, best of 3, points 2
-  [chances]
-  , Foxes, Hares
-  Owls, 1/2, 3/4
-  Foxes, -, 60%
-
-  """
-
-fn with_tool(scene: fn()) {
+// The machine starts with one file, "trio".
+pub fn with_tool(scene: fn()) {
   scenarios.run(main, autostart: false, files: [("trio", trio)], scene)
-}
-
-fn printed(lines: [Str]) -> CommandResult { CommandResult { stdout: "{lines.join("\n")}\n" } }
-
-fn refused(exit_code: u8, message: Str) -> CommandResult {
-  CommandResult { exit_code, stderr: "knockout: {message}\n" }
 }
 
 test "the odds are rounded, or exact on request" with scenarios {
@@ -121,6 +99,24 @@ test "results update the odds, game by game" with scenarios {
   })
 }
 
+test "a game is saved below the sheets, and changes the odds of its series" with scenarios {
+  with_tool(() => {
+    write_file("cup", office_cup)
+    expect run_command("result cup Otters Owls") == printed([
+      "Semifinal: Otters beat Owls, which makes it 1-0.",
+      "",
+      "Team     Semifinal  Final  Title",
+      "Owls          100%  49.0%  31.3%",
+      "Foxes         100%  50.0%  29.5%",
+      "Badgers       100%  50.0%  25.2%",
+      "Otters        100%  51.0%  14.1%",
+      "Hares          out    out    out",
+      "Moles          out    out    out",
+    ])
+    expect read_file("cup") == otters_lead
+  })
+}
+
 test "a result that's refused changes nothing" with scenarios {
   with_tool(() => {
     expect run_command("result trio Owls Hares") == refused(
@@ -164,16 +160,31 @@ test "a file that's faulty or missing is reported" with scenarios {
   })
 }
 
-// Changes one byte of a valid file, or cuts the file there.
-test "a damaged file doesn't crash or hang the program" (position: u16, new_byte: u8?) {
-  var input = concat([example, "[results]\nOtters, knocked out, Hares\nOwls, beat, Otters\n"])
-  index = Int(position) % input.size
+// Changes one byte of a sound file, or cuts the file there, and asks for every report of it.
+fn report_damaged(text: Str, index: Int, new_byte: u8?) {
+  var input = copy text.bytes
   if new_byte is some(byte) { input[index] = byte } else { input.truncate(index) }
   _ = tasks.isolated(limits: tasks.Limits { cpu: :total(1s), memory: 1 << 28 }, () => {
     parsed = pool.parse(input.utf8_lossy()) catch _ { return 0 }
-    picks = report.picks(parsed, :exact) catch _ { "" }
-    report.odds(parsed, :exact).size + report.meetings(parsed, :rounded).size + picks.size
+    var reports = parsed.entries.map(entry => report.entrants_sheet(parsed, entry.name, :exact))
+    if not parsed.entries.is_empty() { reports.push(report.leaderboard(parsed, :rounded)) }
+
+    // The damage may have left a round without points.
+    reports.push(report.picks(parsed, :exact) catch _ { "" })
+    reports.push(report.odds(parsed, :exact))
+    reports.push(report.meetings(parsed, :rounded))
+    reports.sum(shown => shown.size)
   })
+}
+
+test "a damaged file doesn't crash or hang the program" (position: u16, new_byte: u8?) {
+  text = "{example}[results]\nOtters, knocked out, Hares\nOwls, beat, Otters\n"
+  report_damaged(text, Int(position) % text.size, new_byte)
+}
+
+test "damaged sheets don't crash or hang the program" (position: u16, new_byte: u8?) {
+  index = example.size + Int(position) % (office_cup.size - example.size)
+  report_damaged(office_cup, index, new_byte)
 }
 
 test "a reader that goes away ends the tool with 141" with scenarios {
@@ -209,23 +220,6 @@ test "the exit code says whether a disk's failure may have left the result in" w
     )
     expect read_file("trio") == trio
   })
-}
-
-// Every command refuses the file with this message, prints nothing else and leaves it as it was.
-fn expect_mistake(text: Str, message: Str) {
-  write_file("bad", text)
-  for arguments in [
-    "odds bad",
-    "meetings bad",
-    "picks bad",
-    "picks bad --champion Owls",
-    "standings bad",
-    "sheet bad Ann",
-    "result bad Owls Foxes",
-  ] {
-    expect run_command(arguments) == refused(1, message)
-    expect read_file("bad") == text
-  }
 }
 
 test "a team that's written as #1 Duke is refused, and not left out" with scenarios {
@@ -276,21 +270,18 @@ test "any other line that starts with # is a comment" with scenarios {
   })
 }
 
-fn final_of(games: Str) -> Text {
-  "[bracket]\nOwls\nFoxes\n[rounds]\nFinal, best of {games}\n[chances]\nvs, Foxes\nOwls, 60%\n"
-}
-
 test "a series is the best of at most 99 games" with scenarios {
   with_tool(() => {
-    write_file("cup", final_of("99"))
+    write_file("cup", one_match("Final, best of 99"))
     expect run_command("odds cup") == printed(["Team   Title", "Owls   97.8%", "Foxes   2.2%"])
     for games in ["101", "100", "1000001", "99999999999999999999999"] {
-      expect_mistake(final_of(games), "line 5: a series is the best of at most 99 games")
+      expect_mistake(
+        one_match("Final, best of {games}"),
+        "line 5: a series is the best of at most 99 games",
+      )
     }
   })
 }
-
-const not_a_team = `a team can't be called "bye", which is an empty slot in [bracket]`
 
 test "a team that's called Bye is told that its name is the cause" with scenarios {
   text = """
@@ -322,25 +313,6 @@ test "a team whose name starts with [ is told that it needs a seed" with scenari
   )
 }
 
-const four_teams = """
-  [bracket]
-  Owls, 1
-  Moles, 4
-  Foxes, 2
-  Hares, 3
-  [rounds]
-  Semifinal, points 1
-  Final, points 2, upset 3
-  [chances]
-  vs, Moles, Foxes, Hares
-  Owls, 100%, 50%, 75%
-  Moles, -, 25%, 50%
-  Foxes, -, -, 50%
-  [sheets]
-  Ann, Owls, Foxes, Owls
-
-  """
-
 test "a mistake in a sheet stops every command" with scenarios {
   with_tool(() => {
     expect_mistake(
@@ -366,52 +338,15 @@ test "sound sheets change no other command's answer, and a result goes below the
   })
 }
 
-const office_results_and_sheets = """
-
-  [results]
-  Otters, beat, Hares
-  Badgers, beat, Moles
-
-  [sheets]
-  Ann, Hares, Badgers, Owls, Foxes, Owls
-  Bob, otters, moles, otters, moles, otters
-  Cy Young, Otters, Badgers, Owls, Badgers, Badgers
-  Dee, Hares, Moles, Hares, Foxes, Hares
-  Eve, Otters, Badgers, Owls, Foxes, Owls
-
-  """
-
 test "the best sheet can be printed as a line for [sheets]" with scenarios {
-  with_tool(() => {
-    write_file("cup", concat([example, office_results_and_sheets]))
+  with_cup(office_cup, () => {
     expect run_command("picks cup --line{each("", " --exact")}")
       == printed(["Best, Otters, Badgers, Owls, Badgers, Owls"])
   })
 }
 
-// The example's cup, with its sheets, once Otters have won a game of their semifinal.
-fn with_office_cup(scene: fn()) {
-  with_tool(() => {
-    write_file("cup", concat([example, office_results_and_sheets]))
-    expect run_command("result cup Otters Owls") == printed([
-      "Semifinal: Otters beat Owls, which makes it 1-0.",
-      "",
-      "Team     Semifinal  Final  Title",
-      "Owls          100%  49.0%  31.3%",
-      "Foxes         100%  50.0%  29.5%",
-      "Badgers       100%  50.0%  25.2%",
-      "Otters        100%  51.0%  14.1%",
-      "Hares          out    out    out",
-      "Moles          out    out    out",
-    ])
-    before = read_file("cup")
-    scene()
-    expect read_file("cup") == before
-  })
-}
-
 test "an entrant's sheet is printed with the picks that can no longer be right" with scenarios {
-  with_office_cup(() => {
+  with_cup(otters_lead, () => {
     expect run_command("sheet cup BOB") == printed([
       "Round         Pick    Over     Chance  Points",
       "Quarterfinal  Otters  Hares      100%    2.00",
@@ -446,7 +381,7 @@ test "an entrant's sheet and the standings need points for every round" with sce
 }
 
 test "the standings go by points, and then by the expected score" with scenarios {
-  with_office_cup(() => {
+  with_cup(otters_lead, () => {
     expect run_command("standings cup") == printed([
       "Rank  Entrant   Champion  Points  Expected   Most    Win",
       "1     Cy Young  Badgers     3.00      6.24  11.50  25.2%",
@@ -460,7 +395,10 @@ test "the standings go by points, and then by the expected score" with scenarios
 
 test "the standings need a sheet" with scenarios {
   with_tool(() => {
-    write_file("cup", each(trio, "{trio}[sheets]\n# Ann, Foxes, Owls", final_of("3")))
+    write_file(
+      "cup",
+      each(trio, "{trio}[sheets]\n# Ann, Foxes, Owls", one_match("Final, best of 3")),
+    )
     expect run_command("standings cup")
       == refused(1, "refused: the file has no sheets, so add them under [sheets]")
   })
@@ -543,31 +481,8 @@ test "Win is left out with 16 matches left, and shown with 15" with scenarios {
   })
 }
 
-// Changes one byte of the sheets, or cuts the file there.
-test "damaged sheets don't crash or hang the program" (position: u16, new_byte: u8?) {
-  var input = concat([example, office_results_and_sheets])
-  index = example.size + Int(position) % office_results_and_sheets.size
-  if new_byte is some(byte) { input[index] = byte } else { input.truncate(index) }
-  _ = tasks.isolated(limits: tasks.Limits { cpu: :total(1s), memory: 1 << 28 }, () => {
-    parsed = pool.parse(input.utf8_lossy()) catch _ { return 0 }
-    if parsed.entries.is_empty() { return 0 }
-    sheets = parsed.entries.map(entry => report.entrants_sheet(parsed, entry.name, :exact))
-    report.leaderboard(parsed, :rounded).size + sheets.size
-  })
-}
-
-// The example's cup with these lines added, which no command in the scene may change.
-fn with_cup(added: Str, scene: fn()) {
-  with_tool(() => {
-    write_file("cup", concat([example, added]))
-    before = read_file("cup")
-    scene()
-    expect read_file("cup") == before
-  })
-}
-
 test "the sheet for a chosen champion is printed with its cost" with scenarios {
-  with_cup("", () => {
+  with_cup(example, () => {
     expect run_command("picks cup --champion Hares") == printed([
       "Round         Pick     Over     Chance  Points",
       "Quarterfinal  Hares    Otters    55.0%    0.55",
@@ -596,13 +511,14 @@ test "the sheet for a chosen champion is printed with its cost" with scenarios {
 }
 
 test "the line for a chosen champion is named as [bracket] spells the team" with scenarios {
-  with_cup("", () => {
+  with_cup(example, () => {
     expect run_command("picks cup --champion MOLES --line{each("", " --exact")}")
       == printed(["Best for Moles, Otters, Moles, Owls, Moles, Moles"])
   })
 }
 
-const otters_trail = "[results]\nOtters, beat, Hares\nBadgers, beat, Moles\nOwls, beat, Otters\n"
+const otters_trail =
+  example + "[results]\nOtters, beat, Hares\nBadgers, beat, Moles\nOwls, beat, Otters\n"
 
 test "a team that's behind in a series can be chosen as champion" with scenarios {
   with_cup(otters_trail, () => {
@@ -678,7 +594,7 @@ test "a champion that's unknown or knocked out is refused, before missing points
 
 test "the loser of the final gets no line as champion" with scenarios {
   with_tool(() => {
-    write_file("cup", "{final_of("1")}[results]\nFoxes, beat, Owls\n")
+    write_file("cup", "{one_match("Final, best of 1")}[results]\nFoxes, beat, Owls\n")
     expect run_command("picks cup --champion owls --line")
       == refused(1, "refused: Owls can't be the champion: it's been knocked out")
   })
@@ -709,7 +625,7 @@ test "a sheet that has landed among the results is told where it goes" with scen
     """
   with_tool(() => {
     expect_mistake(
-      concat([example, added]).utf8_lossy(),
+      example + added,
       `line 32: expected a result such as "Owls, beat, Foxes" or "Owls, knocked out, Foxes", `
         + "and a sheet goes under [sheets]",
     )
@@ -720,7 +636,7 @@ test "a setting in a round's name is refused, however it's spaced" with scenario
   name = each("Final best\u{a0}of 5", "Final best  of 5", "Final best of\u{a0}5")
   with_tool(() => {
     expect_mistake(
-      final_of("5").replace("Final, best of 5", name),
+      one_match(name),
       `line 5: "best of" is part of this round's name, so give it its own cell, after a comma`,
     )
   })
@@ -754,10 +670,7 @@ test "a pasted name can be typed, and is printed and saved as it's listed" with 
 test "a sheet that's pasted again with two spaces isn't a second entrant" with scenarios {
   sheets = "[sheets]\nAnn Lee, Owls\nBob, Foxes\nAnn  Lee, Owls\n"
   with_tool(() => {
-    expect_mistake(
-      final_of("1").replace("best of", "points") + sheets,
-      "line 12: Ann  Lee is in [sheets] twice",
-    )
+    expect_mistake(one_match("Final, points 1") + sheets, "line 12: Ann  Lee is in [sheets] twice")
   })
 }
 
@@ -865,7 +778,7 @@ test "the spaces between words hide no mistake" (seed: Int) with scenarios {
 }
 
 test "rounds that are listed from the final down are refused" with scenarios {
-  var lines = example.utf8_lossy().lines().map(line => "{line}\n")
+  var lines = example.lines().map(line => "{line}\n")
   lines.swap(14, 16)
   with_tool(() => {
     expect_mistake(
@@ -877,7 +790,7 @@ test "rounds that are listed from the final down are refused" with scenarios {
 
 test "a comment that ends in a lone carriage return doesn't hide a result" with scenarios {
   with_tool(() => {
-    write_file("cup", "{final_of("1")}[results]\n# Monday\rFoxes, beat, Owls\n")
+    write_file("cup", "{one_match("Final, best of 1")}[results]\n# Monday\rFoxes, beat, Owls\n")
     expect run_command("odds cup") == printed(["Team   Title", "Foxes   100%", "Owls     out"])
   })
 }
@@ -885,7 +798,7 @@ test "a comment that ends in a lone carriage return doesn't hide a result" with 
 test "a round called Best of the West is told which words it can't start with" with scenarios {
   with_tool(() => {
     expect_mistake(
-      final_of("1").replace("Final, best of 1", "Best of the West, points 4"),
+      one_match("Best of the West, points 4"),
       "line 5: a round's line starts with its name, as in: Final, best of 3, points 4 "
         + `(a round's name can't start with "best of")`,
     )
