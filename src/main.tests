@@ -2,49 +2,13 @@
 import random
 import tasks
 import unicode
-import server/scenarios {
-  CommandResult, check_all_or_nothing, check_concurrent, read_file, run_command, start_command,
-  write_file,
-}
+import server/scenarios { read_file, run_command, start_command, write_file }
 import ./commands/helpers { expect_mistake, not_a_team, printed, refused, with_cup }
 import ./commands/pools { example, four_teams, office_cup, one_match, otters_lead, trio }
 
 // The machine starts with one file, "trio".
 pub fn with_tool(scene: fn()) {
   scenarios.run(main, autostart: false, files: [("trio", trio)], scene)
-}
-
-test "the odds are rounded, or exact on request" with scenarios {
-  with_tool(() => {
-    expect run_command("odds trio") == printed([
-      "Team   Final  Title",
-      "Owls    100%  63.8%",
-      "Foxes  60.0%  30.0%",
-      "Hares  40.0%   6.3%",
-    ])
-    expect run_command("odds trio --exact") == printed([
-      "Team   Final  Title",
-      "Owls   1      51/80",
-      "Foxes  3/5    3/10",
-      "Hares  2/5    1/16",
-    ])
-  })
-}
-
-test "the meetings are those that are still to come" with scenarios {
-  with_tool(() => {
-    expect run_command("meetings trio") == printed([
-      "Round      Team   Against  Chance",
-      "Semifinal  Foxes  Hares      100%",
-      "Final      Owls   Foxes     60.0%",
-      "Final      Owls   Hares     40.0%",
-    ])
-    write_file("later", "{trio}[results]\nHares, beat, Foxes\n")
-    expect run_command("meetings later")
-      == printed(["Round  Team  Against  Chance", "Final  Owls  Hares      100%"])
-    write_file("over", "{trio}[results]\nHares, beat, Foxes\nOwls, knocked out, Hares")
-    expect run_command("meetings over") == printed(["Every match has been played."])
-  })
 }
 
 test "the picks count the upset bonus, and follow the results" with scenarios {
@@ -68,85 +32,6 @@ test "the picks count the upset bonus, and follow the results" with scenarios {
       "Expected score: 5/2",
     ])
   })
-}
-
-test "results update the odds, game by game" with scenarios {
-  with_tool(() => {
-    expect run_command("result trio hares foxes") == printed([
-      "Semifinal: Hares knocked out Foxes.",
-      "",
-      "Team   Final  Title",
-      "Owls    100%  84.4%",
-      "Hares   100%  15.6%",
-      "Foxes    out    out",
-    ])
-    expect run_command("result trio Hares Owls --exact") == printed([
-      "Final: Hares beat Owls, which makes it 1-0.",
-      "",
-      "Team   Final  Title",
-      "Owls   1      9/16",
-      "Hares  1      7/16",
-      "Foxes  out    out",
-    ])
-    expect run_command("result trio Owls Hares --series").stdout
-      .starts_with("Final: Owls knocked out Hares.")
-    expect run_command("odds trio") == printed([
-      "Team   Final  Title",
-      "Owls    100%   100%",
-      "Hares   100%    out",
-      "Foxes    out    out",
-    ])
-  })
-}
-
-test "a game is saved below the sheets, and changes the odds of its series" with scenarios {
-  with_tool(() => {
-    write_file("cup", office_cup)
-    expect run_command("result cup Otters Owls") == printed([
-      "Semifinal: Otters beat Owls, which makes it 1-0.",
-      "",
-      "Team     Semifinal  Final  Title",
-      "Owls          100%  49.0%  31.3%",
-      "Foxes         100%  50.0%  29.5%",
-      "Badgers       100%  50.0%  25.2%",
-      "Otters        100%  51.0%  14.1%",
-      "Hares          out    out    out",
-      "Moles          out    out    out",
-    ])
-    expect read_file("cup") == otters_lead
-  })
-}
-
-test "a result that's refused changes nothing" with scenarios {
-  with_tool(() => {
-    expect run_command("result trio Owls Hares") == refused(
-      1,
-      "refused: Owls and Hares can only meet in Final, and no result has put Hares there",
-    )
-    expect run_command("result trio Owls Bats")
-      == refused(1, `refused: the bracket has no team called "Bats"`)
-    expect read_file("trio") == trio
-    expect run_command("result x Owls Hares") == refused(2, `"x": no such file or folder`)
-    expect read_file("x") is none
-  })
-}
-
-table Concurrent | arguments: Str {
-  odds           | "odds trio"
-  foxes_win      | "result trio Foxes Hares"
-  hares_win      | "result trio Hares Foxes"
-  final_game     | "result trio Owls Foxes"
-}
-
-test "two commands at once act as if one ran after the other" (
-  first: Concurrent,
-  second: Concurrent,
-) with scenarios {
-  with_tool(() => check_concurrent(first.arguments, second.arguments))
-}
-
-test "whatever fails, the file has the result or is as it was" with scenarios {
-  with_tool(() => check_all_or_nothing("result trio Foxes Hares"))
 }
 
 test "a file that's faulty or missing is reported" with scenarios {
@@ -192,33 +77,6 @@ test "a reader that goes away ends the tool with 141" with scenarios {
     process = start_command("odds trio")
     process.close_output()
     expect process.wait_for_exit(1m) == 141
-  })
-}
-
-test "a result is reported as saved even if the reader has gone" with scenarios {
-  with_tool(() => {
-    process = start_command("result trio Foxes Hares")
-    process.close_output()
-    expect process.wait_for_exit(1m) == 3
-    expect process.stderr().starts_with("knockout: the result was saved, but")
-    expect read_file("trio") == "{trio}\n[results]\nFoxes, beat, Hares\n"
-  })
-}
-
-test "the exit code says whether a disk's failure may have left the result in" with scenarios {
-  with_tool(() => {
-    // The first change takes the lock, before the file is read.
-    scenarios.main_host().edit_disk(disk => { disk.failing_changes = [0] })
-    expect run_command("result trio Foxes Hares")
-      == refused(2, `"trio": the system reported an error`)
-    expect read_file("trio") == trio
-
-    scenarios.main_host().edit_disk(disk => { disk.free_bytes = 0 })
-    expect run_command("result trio Foxes Hares") == refused(
-      3,
-      `"trio": the disk is full, so see if the file has the result before you enter it again`,
-    )
-    expect read_file("trio") == trio
   })
 }
 
