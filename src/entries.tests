@@ -3,6 +3,7 @@ import ./model { Model, Sample }
 import ./pool
 import ./report
 import ./sections { Mistake }
+import ./verdict { verdict_on }
 
 const six_teams = """
   [bracket]
@@ -27,10 +28,7 @@ const six_teams = """
 
 const sound = "Hares, Badgers, Owls, Foxes, Owls"
 
-fn complaint(lines: Str) -> Text {
-  _ = pool.parse(six_teams + lines) catch mistake { return mistake.describe() }
-  "accepted"
-}
+fn complaint(lines: Str) -> Text { verdict_on(() => pool.parse(six_teams + lines)).describe() }
 
 test "a sheet's picks come round by round, in any case, and may go against the results" {
   results = each("", "\n[results]\nHares, beat, Otters\nOwls, beat, Hares")

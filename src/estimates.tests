@@ -1,15 +1,13 @@
 import tasks
 import ./sections
+import ./verdict { verdict_on }
 
 fn parse(table: Str) -> Estimates {
   found = sections.split("[bracket]\na\nb\nc\nbye\n[chances]\n{table}")
   read(found.rows_of(:chances), teams.read(found.rows_of(:bracket)))
 }
 
-fn complaint(table: Str) -> Text {
-  _ = parse(table) catch mistake { return mistake.message }
-  "accepted"
-}
+fn complaint(table: Str) -> Text { verdict_on(() => parse(table)).message }
 
 test "the table may be whole or half filled, and in any order" {
   found = parse(
@@ -38,11 +36,7 @@ test "a long list of teams with hardly any chances is refused, in little memory"
   text = "[bracket]\n{List.filled_by(4096, team => "T{team}\n").join("")}[chances]\n,T1\nT0,1"
   message = tasks.isolated(limits: tasks.Limits { memory: 1 << 25 }, () => {
     found = sections.split(text)
-    _ = read(found.rows_of(:chances), teams.read(found.rows_of(:bracket))) catch mistake {
-      return mistake.message
-    }
-
-    "accepted"
+    verdict_on(() => read(found.rows_of(:chances), teams.read(found.rows_of(:bracket)))).message
   })
 
   expect message == "[chances] has nothing for T0 against T2"

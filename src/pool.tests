@@ -1,6 +1,7 @@
 import sim
 import tasks
 import ./model { Model, Sample }
+import ./verdict { verdict_on }
 
 const three_teams = """
   [bracket]
@@ -20,10 +21,7 @@ const three_teams = """
 
 fn with_results(lines: Str) -> Pool { parse("{three_teams}[results]\n{lines}") }
 
-fn complaint(lines: Str) -> Text {
-  _ = with_results(lines) catch mistake { return mistake.describe() }
-  "accepted"
-}
+fn complaint(lines: Str) -> Text { verdict_on(() => with_results(lines)).describe() }
 
 test "the file's results are played in order" {
   expect with_results("Hares, beat, Foxes\nhares, BEAT, owls").bracket.winner() is none

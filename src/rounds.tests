@@ -1,4 +1,5 @@
 import ./sections
+import ./verdict { verdict_on }
 
 fn parse(lines: Str, entrants: Str = "a, 1\nb, 2") -> List<Rules> {
   found = sections.split("[bracket]\n{entrants}\n[rounds]\n{lines}")
@@ -6,8 +7,7 @@ fn parse(lines: Str, entrants: Str = "a, 1\nb, 2") -> List<Rules> {
 }
 
 fn complaint(lines: Str, entrants: Str = "a, 1\nb, 2") -> Text {
-  _ = parse(lines, entrants) catch mistake { return mistake.message }
-  "accepted"
+  verdict_on(() => parse(lines, entrants)).message
 }
 
 test "a round's settings come in any order" {

@@ -1,11 +1,9 @@
 import ./sections
+import ./verdict { verdict_on }
 
 fn parse(lines: Str) -> Teams { read(sections.split("[bracket]\n{lines}").rows) }
 
-fn complaint(lines: Str) -> Text {
-  _ = parse(lines) catch mistake { return mistake.message }
-  "accepted"
-}
+fn complaint(lines: Str) -> Text { verdict_on(() => parse(lines)).message }
 
 test "teams are numbered from the top, past the byes" {
   teams = parse("St. John's, 1\nBYE\n1860 München\nÉlan, 12")
