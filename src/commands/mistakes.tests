@@ -116,6 +116,15 @@ test "a round called Best of the West is told which words it can't start with" w
   })
 }
 
+test "a pair's two chances have to add up to exactly one" with scenarios {
+  with_tool(() => {
+    expect_mistake(
+      "[bracket]\nOwls\nFoxes\n[chances]\nvs, Owls, Foxes\nOwls, -, 33%\nFoxes, 2/3, -\n",
+      "line 7: the chances of Foxes and Owls against each other don't add up to one",
+    )
+  })
+}
+
 test "a mistake in a sheet stops every command" with scenarios {
   with_tool(() => {
     expect_mistake(

@@ -2,7 +2,7 @@
 import server/scenarios { run_command, write_file }
 import ../main { with_tool }
 import ./helpers { not_a_team, printed, refused, with_cup }
-import ./pools { example, office_cup, one_match, trio }
+import ./pools { example, half_played, office_cup, one_match, trio }
 
 test "the picks count the upset bonus, and follow the results" with scenarios {
   with_tool(() => {
@@ -23,6 +23,52 @@ test "the picks count the upset bonus, and follow the results" with scenarios {
       "",
       "Champion: Foxes",
       "Expected score: 5/2",
+    ])
+  })
+}
+
+test "the picks keep an upset that has happened, with its bonus" with scenarios {
+  with_cup("{half_played}Otters, knocked out, Owls\n", () => {
+    expect run_command("picks cup") == printed([
+      "Round         Pick     Over     Chance  Points",
+      "Quarterfinal  Otters   Hares      100%    2.00",
+      "Quarterfinal  Badgers  Moles     70.0%    0.70",
+      "Semifinal     Otters   Owls       100%    4.00",
+      "Semifinal     Foxes    Badgers   60.3%    1.21",
+      "Final         Foxes    Otters    46.1%    1.85",
+      "",
+      "Champion: Foxes",
+      "Expected score: 9.75",
+    ])
+  })
+}
+
+test "between picks that score the same, the likelier wins, and then the upper" with scenarios {
+  text = """
+    [bracket]
+    Owls, 4
+    Foxes, 1
+    Hares, 2
+    Moles, 2
+    [rounds]
+    Semifinal, points 1, upset 1
+    Final, points 0
+    [chances]
+    vs, Foxes, Hares, Moles
+    Owls, 1/3, 1/2, 1/2
+    Foxes, -, 1/2, 1/2
+    Hares, -, -, 1/2
+
+    """
+  with_cup(text, () => {
+    expect run_command("picks cup --exact") == printed([
+      "Round      Pick   Over   Chance  Points",
+      "Semifinal  Foxes  Owls   2/3     2/3",
+      "Semifinal  Hares  Moles  1/2     1/2",
+      "Final      Foxes  Hares  1/3     0",
+      "",
+      "Champion: Foxes",
+      "Expected score: 7/6",
     ])
   })
 }

@@ -2,6 +2,10 @@
 
 pub const example: Str = embed "../../example.txt"
 
+// Otters have won their quarterfinal and lost a game of their semifinal. Badgers and Moles have yet
+// to play.
+pub const half_played = example + "\n[results]\nOtters, beat, Hares\nOwls, beat, Otters\n"
+
 // The example's cup after its quarterfinals, with five entrants.
 pub const office_cup = example + """
 

@@ -4,7 +4,7 @@ import server/scenarios {
 }
 import ../main { with_tool }
 import ./helpers { printed, refused }
-import ./pools { office_cup, otters_lead, trio }
+import ./pools { half_played, office_cup, otters_lead, trio }
 
 test "results update the odds, game by game" with scenarios {
   with_tool(() => {
@@ -50,6 +50,29 @@ test "a game is saved below the sheets, and changes the odds of its series" with
       "Moles          out    out    out",
     ])
     expect read_file("cup") == otters_lead
+  })
+}
+
+test "a team that's behind can win the whole series, and then waits for its next rival"
+    with scenarios {
+  with_tool(() => {
+    write_file("cup", half_played)
+    expect run_command("result cup otters OWLS --series --exact") == printed([
+      "Semifinal: Otters knocked out Owls.",
+      "",
+      "Team     Semifinal  Final    Title",
+      "Foxes    1          193/320  236179697/512000000",
+      "Otters   1          1        35935149/128000000",
+      "Badgers  7/10       7/20     14931/62500",
+      "Moles    3/10       3/64     1952991/102400000",
+      "Owls     1          out      out",
+      "Hares    out        out      out",
+    ])
+    expect run_command("result cup Otters Foxes") == refused(
+      1,
+      "refused: Otters and Foxes can only meet in Final, and no result has put Foxes there",
+    )
+    expect read_file("cup") == "{half_played}Otters, knocked out, Owls\n"
   })
 }
 
