@@ -126,3 +126,28 @@ test "a name is refused for a setting's words just at its start, and is told whi
 
 expect complaint(", points 1")
   == "a round's line starts with its name, as in: Final, best of 3, points 4"
+
+test "of several mistakes in a line, the name's come first, and the seeds' last" {
+  unseeded = "a, 1\nb"
+  expect complaint("Points \u{1b} best of 5, x", unseeded).starts_with("a round's line starts")
+  expect complaint("F\u{1b} best of 5, x", unseeded).ends_with("a control character")
+  expect complaint("F best of 5, upset 1, x, upset y", unseeded).starts_with("expected best of N")
+  expect complaint("F best of 5, upset 1, upset y", unseeded) == `"upset" is given twice`
+  expect complaint("F best of 5, upset 1, points y", unseeded).starts_with("expected a number")
+  expect complaint("F points 1 best of 5, upset 1", unseeded).starts_with(`"best of" is part of`)
+  expect complaint("F, upset 1", unseeded).starts_with("an upset bonus needs")
+}
+
+test "a mistake in any line comes before one in the order of the rounds" {
+  expect complaint("Final\nSemifinal, x", "a\nb\nc\nd").starts_with("expected best of N")
+}
+
+test "a setting needs a space before its value, and a tab may follow that" {
+  expect complaint("Final, {each("points", "points2", "points\t2", "best-of 3")}")
+    .starts_with("expected best of N")
+  expect complaint(each("Final, points \t2", "Final points2")) == "accepted"
+}
+
+// Teams' names would be the same with these letters: a long s, and f and i joined.
+expect complaint(each("Final\n\u{17f}emifinal", "\u{fb01}nal\nSemifinal"), "a\nb\nc\nd")
+  == "accepted"

@@ -17,6 +17,9 @@ expect split("[results]\na\n[rounds]\nb\n[results]\nc").rows_of(:results).map(ro
 expect split("\nOwls") fails Mistake { line: 2, .. }
 expect split("[teams]") fails Mistake { line: 1, .. }
 
+// Teams' names would be the same with these letters: the kelvin sign, and a long s.
+expect split(each("[brac\u{212a}et]", "[\u{17f}heets]")) fails Mistake { line: 1, .. }
+
 type Digit = Int where 0 <= it <= 9
 
 // What a line's writer means by it. A ranked team is written as on the sports pages.

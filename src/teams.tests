@@ -13,6 +13,10 @@ test "teams are numbered from the top, past the byes" {
   expect teams.find("bye") is none
 }
 
+test "a name that only looks like bye is a team's" {
+  expect parse("a\n{each("b ye", "bye.", "byé", "ｂｙｅ", "bye\u{200b}")}").slots == [true, true]
+}
+
 test "a faulty bracket is refused" {
   expect complaint(each("", "Owls", "Owls\nbye")) == "[bracket] needs at least two teams"
   expect complaint("a\nb\nc") == `[bracket] has 3 lines, so add "bye" lines to make it 4`
