@@ -257,7 +257,7 @@ pub type Refusal =
   | not_there_yet(Team, Round)  // The two can only meet in this round, which one has yet to reach.
 
 // How a match stands after a result. It's over if the winner needs no more games.
-pub data Standing { round: Round, winner_needs: Size, loser_needs: WinsNeeded }
+pub data SeriesScore { round: Round, winner_needs: Size, loser_needs: WinsNeeded }
 
 // The bracket after a result, which counts only in the match that its two teams are playing. That
 // ends if the winner needed just this game, or if the result is of the whole series.
@@ -288,7 +288,7 @@ pub spec fn played(bracket: Bracket, real: Result) -> Bracket {
 }
 
 // Enters a real result.
-pub fn Bracket.record(edit self, real: Result) -> Standing {
+pub fn Bracket.record(edit self, real: Result) -> SeriesScore {
   require @has(real.winner) and @has(real.loser)
 
   claim succeeds == are_playing(old self, real.winner, real.loser)
@@ -339,7 +339,7 @@ pub fn Bracket.record(edit self, real: Result) -> Standing {
   edit needs = if real.winner == above { decider.upper_needs } else { decider.lower_needs }
   winner_needs = if real.extent == :series { 0 } else { needs - 1 }
   if winner_needs > 0 { needs = winner_needs } else { decider.winner = real.winner }
-  Standing { round: decider.round, winner_needs, loser_needs }
+  SeriesScore { round: decider.round, winner_needs, loser_needs }
 }
 
 // A way of finishing is the same bracket with every match over, and with each winner that's known

@@ -36,9 +36,9 @@ pub fn Estimates.chance(self, winner: Team, loser: Team) -> Fraction {
 type Draft { against_earlier: Map<(Team, Team), Fraction> = Map() }
 
 // What one cell of the table says.
-pub spec data Entry { team: Team, rival: Team, chance: Fraction }
+pub spec data Estimate { team: Team, rival: Team, chance: Fraction }
 
-pub spec fn entry_at(teams: Teams, header: Row, row: Row, column: Int) -> Entry? {
+pub spec fn estimate_at(teams: Teams, header: Row, row: Row, column: Int) -> Estimate? {
   cell = try row.cells.get(column)
   if column == 0 or cell.is_empty() or cell == "-" { return none }
   team = try teams.find(row.cells[0])
@@ -46,7 +46,7 @@ pub spec fn entry_at(teams: Teams, header: Row, row: Row, column: Int) -> Entry?
   if team == rival {
     none
   } else {
-    Entry { team, rival, chance: try fraction.parse_chance(cell) }
+    Estimate { team, rival, chance: try fraction.parse_chance(cell) }
   }
 }
 
@@ -54,8 +54,8 @@ pub spec fn entry_at(teams: Teams, header: Row, row: Row, column: Int) -> Entry?
 pub spec fn Estimates.follow(self, teams: Teams, rows: [Row]) -> Bool {
   every at in 1..rows.size {
     every column in 0..rows[at].cells.size {
-      if entry_at(teams, rows[0], rows[at], column) is some(entry) {
-        entry.chance.is_exactly(@game(entry.team, entry.rival))
+      if estimate_at(teams, rows[0], rows[at], column) is some(estimate) {
+        estimate.chance.is_exactly(@game(estimate.team, estimate.rival))
       }
     }
   }
@@ -115,7 +115,7 @@ fn Draft.add_row(edit self, teams: Teams, header: Row, columns: [Team], row: Row
 // Returns false if the chance contradicts what's known.
 fn Draft.add(edit self, team: Team, rival: Team, chance: Fraction) -> Bool {
   claim @extends(old self)
-  claim if result and team != rival { @has(Entry { team, rival, chance }) }
+  claim if result and team != rival { @has(Estimate { team, rival, chance }) }
 
   if team == rival { return chance.compare(Fraction(1, 2)) == 0 }
 

@@ -17,23 +17,23 @@ data Options {
 type Command =
   | odds(file: cli.File)  // print each team's chance of reaching each round
   | meetings(file: cli.File)  // print who may meet whom, and how likely that is
-  | picks(file: cli.File, Request)  // print the sheet with the highest expected score
+  | picks(file: cli.File, PicksOptions)  // print the sheet with the highest expected score
   | standings(file: cli.File)  // print each entrant's points, and who can still win
   | sheet(file: cli.File, name: Text)  // print an entrant's sheet
-  | result(file: cli.File, winner: Text, loser: Text, Entry)  // enter a game's result
+  | result(file: cli.File, winner: Text, loser: Text, ResultOptions)  // enter a game's result
 
-data Request {
+data PicksOptions {
   champion: Text?,  // print the best sheet on which TEAM wins the final, and what that costs
   line: Bool,       // print it as a line for [sheets]
 }
 
-data Entry {
+data ResultOptions {
   series: Bool,  // the winner has won the whole series, whatever its score
 }
 
 Options is cli.Cli { command as "COMMAND" }
-Request is cli.Cli { champion as "--champion TEAM" }
-Entry is cli.Cli
+PicksOptions is cli.Cli { champion as "--champion TEAM" }
+ResultOptions is cli.Cli
 
 type OutputLost { why: Text }
 
@@ -44,10 +44,10 @@ fn run(options: Options) {
   // Only `result` saves anything, and it saves just the result that it was given.
   claim save_result.calls.size <= 1
   claim before save_result(_, winner, loser, extent) {
-    options.command is :result(_, given_winner, given_loser, entry)
+    options.command is :result(_, given_winner, given_loser, given)
       and winner == given_winner
       and loser == given_loser
-      and (extent == :series) == entry.series
+      and (extent == :series) == given.series
   }
 
   // It always tries to, and doesn't succeed unless it has.
@@ -67,11 +67,11 @@ fn run(options: Options) {
   output = match options.command {
     :odds(file) => report.odds(load(file.path()), style)
     :meetings(file) => report.meetings(load(file.path()), style)
-    :picks(file, request) => picks(load(file.path()), request, style)
+    :picks(file, given) => picks(load(file.path()), given, style)
     :standings(file) => report.leaderboard(load(file.path()), style)
     :sheet(file, name) => report.entrants_sheet(load(file.path()), name, style)
-    :result(file, winner, loser, entry) => {
-      entered = save_result(file.path(), winner, loser, if entry.series { :series } else { :game })
+    :result(file, winner, loser, given) => {
+      entered = save_result(file.path(), winner, loser, if given.series { :series } else { :game })
       io.write_stdout("{entered.summary}\n\n") catch e { fail cut_short(options.command, e) }
       report.odds(entered.pool, style)
     }
@@ -80,11 +80,11 @@ fn run(options: Options) {
   io.with_stdout(add => add(output)) catch e { fail cut_short(options.command, e) }
 }
 
-fn picks(loaded: pool.Pool, request: Request, style: report.Style) -> Text {
-  match request.champion {
-    none if request.line => report.picks_line(loaded)
+fn picks(loaded: pool.Pool, given: PicksOptions, style: report.Style) -> Text {
+  match given.champion {
+    none if given.line => report.picks_line(loaded)
     none => report.picks(loaded, style)
-    some(name) if request.line => report.picks_line_for(loaded, name)
+    some(name) if given.line => report.picks_line_for(loaded, name)
     some(name) => report.picks_for(loaded, name, style)
   }
 }

@@ -1,6 +1,7 @@
 // A pool's file as a whole: reading it, and entering results.
 import ./bracket {
-  Bracket, Extent, Refusal, Result, Standing, Team, are_playing, is_unplayed, keeps_slots, played,
+  Bracket, Extent, Refusal, Result, SeriesScore, Team, are_playing, is_unplayed, keeps_slots,
+  played,
 }
 import ./entries { Entry }
 import ./estimates { Estimates }
@@ -86,14 +87,14 @@ pub fn parse(text: Str) -> Pool {
   // This comes first, or a bracket of Bye and one other team would only be called too small.
   estimates.refuse_bye(chance_rows)
 
-  entered = teams.read(file.rows_of(:bracket))
-  rules = rounds.read(file.rows_of(:rounds), entered)
-  chances = estimates.read(chance_rows, entered)
-  drawn = draw(entered, rules) else panic("there are at least two teams")
-  sheets = entries.read(file.rows_of(:sheets), entered, rules, drawn)
+  listed = teams.read(file.rows_of(:bracket))
+  rules = rounds.read(file.rows_of(:rounds), listed)
+  chances = estimates.read(chance_rows, listed)
+  drawn = draw(listed, rules) else panic("there are at least two teams")
+  sheets = entries.read(file.rows_of(:sheets), listed, rules, drawn)
 
   var pool = Pool {
-    teams: entered,
+    teams: listed,
     rounds: rules,
     estimates: chances,
     bracket: drawn,
@@ -105,10 +106,10 @@ pub fn parse(text: Str) -> Pool {
   pool
 }
 
-pub fn draw(entered: Teams, rules: [Rules]) -> Bracket? {
+pub fn draw(teams: Teams, rules: [Rules]) -> Bracket? {
   claim if result is some(drawn) { is_unplayed(drawn, rules.map(round => round.wins_needed)) }
 
-  bracket.draw(entered.slots, rules.map(round => round.wins_needed))
+  bracket.draw(teams.slots, rules.map(round => round.wins_needed))
 }
 
 // A pool with one more result: its file, and a sentence that says what was entered.
@@ -124,9 +125,9 @@ pub spec fn addition(text: Str, last: Section?, teams: Teams, real: Result) -> [
   word = if real.extent == :game { ", beat, " } else { ", knocked out, " }
   line_end
     + heading
-    + teams.entrants[real.winner].name
+    + teams.listings[real.winner].name
     + word
-    + teams.entrants[real.loser].name
+    + teams.listings[real.loser].name
     + newline
 }
 
@@ -161,7 +162,7 @@ pub fn enter(text: Str, winner: Str, loser: Str, extent: Extent) -> Entered {
 
   var pool = parse(text)
   real = pool.result_of(winner, loser, extent)
-  standing = pool.record(real)
+  score = pool.record(real)
 
   newline = if text.contains("\r\n") { "\r\n" } else { "\n" }
   var added = ""
@@ -170,18 +171,18 @@ pub fn enter(text: Str, winner: Str, loser: Str, extent: Extent) -> Entered {
   added += "{pool.teams.name(real.winner)}, {verb(extent)}, {pool.teams.name(real.loser)}{newline}"
   pool.ends_in_results = true
 
-  summary = pool.summarize(real, standing)
+  summary = pool.summarize(real, score)
   Entered { pool, text: "{text}{added}", summary }
 }
 
-fn Pool.summarize(self, real: Result, standing: Standing) -> Text {
-  rules = @rounds[standing.round]
+fn Pool.summarize(self, real: Result, score: SeriesScore) -> Text {
+  rules = @rounds[score.round]
   winner = @teams.name(real.winner)
   loser = @teams.name(real.loser)
-  if standing.winner_needs == 0 { return "{rules.name}: {winner} knocked out {loser}." }
+  if score.winner_needs == 0 { return "{rules.name}: {winner} knocked out {loser}." }
 
-  score = "{rules.wins_needed - standing.winner_needs}-{rules.wins_needed - standing.loser_needs}"
-  "{rules.name}: {winner} beat {loser}, which makes it {score}."
+  games = "{rules.wins_needed - score.winner_needs}-{rules.wins_needed - score.loser_needs}"
+  "{rules.name}: {winner} beat {loser}, which makes it {games}."
 }
 
 fn Pool.read_results(edit self, rows: [Row]) {
@@ -222,7 +223,7 @@ fn Pool.result_of(self, winner: Str, loser: Str, extent: Extent) -> Result {
   fail Refused { why: teams.unknown(unknown) }
 }
 
-fn Pool.record(edit self, real: Result) -> Standing {
+fn Pool.record(edit self, real: Result) -> SeriesScore {
   prove every entry in @entries { fills(played(@bracket, real), entry.picks, entry.champion) } by {
     sheet.results_keep_sheets(@bracket, real, entry.picks, entry.champion)
   }

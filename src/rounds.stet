@@ -116,7 +116,7 @@ fn read_round(row: Row, teams: Teams) -> Rules {
   }
 
   has_bonus = not rules.upset.top.is_zero() or not rules.per_seed.top.is_zero()
-  if has_bonus and teams.entrants.first_where(entrant => entrant.seed is none) is some(unseeded) {
+  if has_bonus and teams.listings.first_where(listing => listing.seed is none) is some(unseeded) {
     fail row.mistake("an upset bonus needs every team's seed, and {unseeded.name} has none")
   }
 

@@ -1,13 +1,13 @@
 import ./sections
 import ./verdict { verdict_on }
 
-fn parse(lines: Str, entrants: Str = "a, 1\nb, 2") -> List<Rules> {
-  found = sections.split("[bracket]\n{entrants}\n[rounds]\n{lines}")
+fn parse(lines: Str, slots: Str = "a, 1\nb, 2") -> List<Rules> {
+  found = sections.split("[bracket]\n{slots}\n[rounds]\n{lines}")
   read(found.rows_of(:rounds), teams.read(found.rows_of(:bracket)))
 }
 
-fn complaint(lines: Str, entrants: Str = "a, 1\nb, 2") -> Text {
-  verdict_on(() => parse(lines, entrants)).message
+fn complaint(lines: Str, slots: Str = "a, 1\nb, 2") -> Text {
+  verdict_on(() => parse(lines, slots)).message
 }
 
 test "a round's settings come in any order" {

@@ -23,8 +23,8 @@ pub spec fn award(pool: Pool, round: Round, winner: Team, loser: Team) -> Ratio 
 
   rules = pool.rounds.get(round) else return Ratio.whole(0)
   points = rules.points?.value() else Ratio.whole(0)
-  winner_seed = pool.teams.entrants.get(winner)?.seed else return points
-  loser_seed = pool.teams.entrants.get(loser)?.seed else return points
+  winner_seed = pool.teams.listings.get(winner)?.seed else return points
+  loser_seed = pool.teams.listings.get(loser)?.seed else return points
   if winner_seed <= loser_seed { return points }
   points
     .plus(rules.upset.value())

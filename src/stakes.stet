@@ -182,7 +182,7 @@ fn Prizes.new(rules: Rules, parts: Nat) -> Prizes {
 
 // How many places the winner was seeded below the loser. A pool without seeds has no upsets.
 fn seed_gap(pool: Pool, winner: Team, loser: Team) -> Int {
-  match (pool.teams.entrants[winner].seed, pool.teams.entrants[loser].seed) {
+  match (pool.teams.listings[winner].seed, pool.teams.listings[loser].seed) {
     (some(winner_seed), some(loser_seed)) => winner_seed - loser_seed
     else => 0
   }

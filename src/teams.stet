@@ -5,29 +5,30 @@ import ./words { name_key }
 
 pub type Seed = Int where it >= 1
 
-pub data Entrant { name: Text, seed: Seed? }
+// A team, as its line in [bracket] lists it.
+pub data Listing { name: Text, seed: Seed? }
 
 pub type Teams {
-  pub readonly entrants: List<Entrant> = [],  // by team number
+  pub readonly listings: List<Listing> = [],  // by team number
   pub readonly slots: List<Bool> = [],        // from the top: true for a team, and false for a bye
   by_key: Map<Text, Team> = Map(),
 }
-  claim @entrants.size == teams_in(@slots)
+  claim @listings.size == teams_in(@slots)
 
   // A name leads to the team that has it, so no two teams share one.
   claim every key, team in @by_key {
-    team < @entrants.size and name_key(@entrants[team].name) == key
+    team < @listings.size and name_key(@listings[team].name) == key
   }
-  claim every team, entrant in @entrants { @by_key.get(name_key(entrant.name)) == team }
+  claim every team, listing in @listings { @by_key.get(name_key(listing.name)) == team }
 
-pub fn Teams.count(self) -> Size { @entrants.size }
+pub fn Teams.count(self) -> Size { @listings.size }
 
-pub fn Teams.name(self, team: Team) -> Str { @entrants[team].name }
+pub fn Teams.name(self, team: Team) -> Str { @listings[team].name }
 
 pub fn Teams.find(self, name: Str) -> Team? {
-  claim if result is some(team) { team < @entrants.size }
-  claim every team, entrant in @entrants {
-    (result == team) == (name_key(entrant.name) == name_key(name))
+  claim if result is some(team) { team < @listings.size }
+  claim every team, listing in @listings {
+    (result == team) == (name_key(listing.name) == name_key(name))
   }
 
   @by_key.get(name_key(name))
@@ -60,7 +61,7 @@ pub spec fn Teams.are_listed_in(self, rows: [Row]) -> Bool {
   @slots.size == rows.size and every slot, row in rows {
     @slots[slot] == not row.cells[0].equals_no_case_ascii("bye")
       and if @slots[slot] {
-        @entrants.get(teams_in(@slots[..slot]))?.name == row.cells[0]
+        @listings.get(teams_in(@slots[..slot]))?.name == row.cells[0]
       }
   }
 }
@@ -107,7 +108,7 @@ fn Teams.add(edit self, row: Row) {
   }
 
   @by_key[name_key(name)] = @count()
-  @entrants.push(Entrant { name, seed })
+  @listings.push(Listing { name, seed })
   @slots.push(true)
 }
 

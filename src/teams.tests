@@ -8,7 +8,7 @@ fn complaint(lines: Str) -> Text { verdict_on(() => parse(lines)).message }
 test "teams are numbered from the top, past the byes" {
   teams = parse("St. John's, 1\nBYE\n1860 München\nÉlan, 12")
   expect teams.slots == [true, false, true, true] and teams.round_count() == 2
-  expect teams.entrants.map(entrant => entrant.seed) == [1, none, 12]
+  expect teams.listings.map(listing => listing.seed) == [1, none, 12]
   expect teams.find("1860 MÜNCHEN") == 1 and teams.name(1) == "1860 München"
   expect teams.find("bye") is none
 }

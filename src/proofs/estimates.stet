@@ -9,16 +9,17 @@ spec fn Draft.extends(self, before: Draft) -> Bool {
   every pair, chance in before.against_earlier { @against_earlier.get(pair) == chance }
 }
 
-spec fn Draft.has(self, entry: Entry) -> Bool {
-  stored = @known(max(entry.team, entry.rival), min(entry.team, entry.rival)) else return false
-  entry.chance.is_exactly(
-    if entry.team > entry.rival { stored.value() } else { stored.value().complement() }
+spec fn Draft.has(self, estimate: Estimate) -> Bool {
+  stored =
+    @known(max(estimate.team, estimate.rival), min(estimate.team, estimate.rival)) else return false
+  estimate.chance.is_exactly(
+    if estimate.team > estimate.rival { stored.value() } else { stored.value().complement() }
   )
 }
 
 spec fn Draft.has_row(self, teams: Teams, header: Row, row: Row, columns: Int) -> Bool {
   every column in 0..columns {
-    if entry_at(teams, header, row, column) is some(entry) { @has(entry) }
+    if estimate_at(teams, header, row, column) is some(estimate) { @has(estimate) }
   }
 }
 

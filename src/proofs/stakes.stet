@@ -34,8 +34,8 @@ spec fn Prizes.are_for(self, pool: Pool, round: Round) -> Bool {
 
 // The top of an award, out of the parts in a point.
 spec fn Prizes.award_top(self, pool: Pool, winner: Team, loser: Team) -> Int {
-  winner_seed = pool.teams.entrants.get(winner)?.seed else return @points.value()
-  loser_seed = pool.teams.entrants.get(loser)?.seed else return @points.value()
+  winner_seed = pool.teams.listings.get(winner)?.seed else return @points.value()
+  loser_seed = pool.teams.listings.get(loser)?.seed else return @points.value()
   if winner_seed <= loser_seed { return @points.value() }
   @points.value() + @upset.value() + @per_seed.value() * (winner_seed - loser_seed)
 }
@@ -48,8 +48,8 @@ proof fn award_is_right(pool: Pool, prizes: Prizes, round: Round, winner: Team, 
   rules = pool.rounds[round]
   parts = prizes.parts.value()
   if rules.points is some(points)
-      and pool.teams.entrants.get(winner)?.seed is some(winner_seed)
-      and pool.teams.entrants.get(loser)?.seed is some(loser_seed) {
+      and pool.teams.listings.get(winner)?.seed is some(winner_seed)
+      and pool.teams.listings.get(loser)?.seed is some(loser_seed) {
     gap = winner_seed - loser_seed
     ratio.add(
       points.value(),
