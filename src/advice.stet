@@ -3,7 +3,7 @@ part proofs/advice
 
 import ./bracket { can_win, has_lost, height }
 import ./chances { gets_to }
-import ./entries { Entry }
+import ./entrants { Entrant }
 import ./fraction { Fraction, nat }
 import ./pool { Pool, Refused }
 import ./ratio { Ratio }
@@ -192,20 +192,20 @@ pub fn prospect_of(pick: Pick, pool: ProofOnly<Pool>, stakes: Stakes) -> Prospec
   }
 }
 
-pub fn expectation_of(entry: Entry, pool: ProofOnly<Pool>, stakes: Stakes) -> Fraction {
-  proved require stakes.are_for(pool) and fills(pool.bracket, entry.picks, entry.champion)
-  claim result.is_exactly(expected_score(pool, entry.picks)) and result.bottom == stakes.whole
+pub fn expectation_of(entrant: Entrant, pool: ProofOnly<Pool>, stakes: Stakes) -> Fraction {
+  proved require stakes.are_for(pool) and fills(pool.bracket, entrant.picks, entrant.champion)
+  claim result.is_exactly(expected_score(pool, entrant.picks)) and result.bottom == stakes.whole
 
   var top = nat(0)
-  for at, pick in entry.picks {
-    invariant top.value() == score_of(entry.picks[..at], stakes)
+  for at, pick in entrant.picks {
+    invariant top.value() == score_of(entrant.picks[..at], stakes)
 
     top = top.add(stakes.of(pick.round, pick.winner).points)
   }
 
   proof score_is_expected(pool, stakes, Sheet {
-    champion: entry.champion,
-    picks: entry.picks,
+    champion: entrant.champion,
+    picks: entrant.picks,
     score: top,
   })
 

@@ -68,7 +68,7 @@ fn run(options: Options) {
     :odds(file) => report.odds(load(file.path()), style)
     :meetings(file) => report.meetings(load(file.path()), style)
     :picks(file, given) => picks(load(file.path()), given, style)
-    :standings(file) => report.leaderboard(load(file.path()), style)
+    :standings(file) => report.standings(load(file.path()), style)
     :sheet(file, name) => report.entrants_sheet(load(file.path()), name, style)
     :result(file, winner, loser, given) => {
       entered = save_result(file.path(), winner, loser, if given.series { :series } else { :game })

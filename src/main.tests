@@ -26,8 +26,9 @@ fn report_damaged(text: Str, index: Int, new_byte: u8?) {
   if new_byte is some(byte) { input[index] = byte } else { input.truncate(index) }
   _ = tasks.isolated(limits: tasks.Limits { cpu: :total(1s), memory: 1 << 28 }, () => {
     parsed = pool.parse(input.utf8_lossy()) catch _ { return 0 }
-    var reports = parsed.entries.map(entry => report.entrants_sheet(parsed, entry.name, :exact))
-    if not parsed.entries.is_empty() { reports.push(report.leaderboard(parsed, :rounded)) }
+    var reports =
+      parsed.entrants.map(entrant => report.entrants_sheet(parsed, entrant.name, :exact))
+    if not parsed.entrants.is_empty() { reports.push(report.standings(parsed, :rounded)) }
 
     // The damage may have left a round without points.
     reports.push(report.picks(parsed, :exact) catch _ { "" })

@@ -3,7 +3,7 @@ import ./bracket {
   Bracket, Extent, Refusal, Result, SeriesScore, Team, are_playing, is_unplayed, keeps_slots,
   played,
 }
-import ./entries { Entry }
+import ./entrants { Entrant }
 import ./estimates { Estimates }
 import ./rounds { Rules }
 import ./sections { Mistake, Row, Section }
@@ -16,7 +16,7 @@ pub type Pool {
   pub readonly rounds: List<Rules>,
   pub readonly estimates: Estimates,
   pub readonly bracket: Bracket,
-  pub readonly entries: List<Entry>,
+  pub readonly entrants: List<Entrant>,
   ends_in_results: Bool,
 }
   // The bracket has just the teams that were read, each in its slot, whatever results are entered.
@@ -25,7 +25,7 @@ pub type Pool {
   claim @bracket.ends_before(@rounds.size)
 
   // Each entrant has a pick for each match, between the teams that their sheet sent there.
-  claim every entry in @entries { fills(@bracket, entry.picks, entry.champion) }
+  claim every entrant in @entrants { fills(@bracket, entrant.picks, entrant.champion) }
 
   // No series is longer than 99 games. All odds, and all that's saved, come from a Pool.
   claim every rules in @rounds { 2 * rules.wins_needed - 1 <= 99 }
@@ -70,7 +70,7 @@ pub fn parse(text: Str) -> Pool {
     sections.split(text) returns file
       and result.teams.are_listed_in(file.rows_of(:bracket))
       and result.estimates.follow(result.teams, file.rows_of(:chances))
-      and entries.are_listed_in(result.entries, file.rows_of(:sheets), result.teams)
+      and entrants.are_listed_in(result.entrants, file.rows_of(:sheets), result.teams)
   }
 
   // The bracket is the draw, with just the file's results. Each was between teams that were
@@ -91,14 +91,14 @@ pub fn parse(text: Str) -> Pool {
   rules = rounds.read(file.rows_of(:rounds), listed)
   chances = estimates.read(chance_rows, listed)
   drawn = draw(listed, rules) else panic("there are at least two teams")
-  sheets = entries.read(file.rows_of(:sheets), listed, rules, drawn)
+  people = entrants.read(file.rows_of(:sheets), listed, rules, drawn)
 
   var pool = Pool {
     teams: listed,
     rounds: rules,
     estimates: chances,
     bracket: drawn,
-    entries: sheets,
+    entrants: people,
     ends_in_results: file.last == :results,
   }
 
@@ -149,7 +149,7 @@ pub fn enter(text: Str, winner: Str, loser: Str, extent: Extent) -> Entered {
       and identical(result.pool.teams, before.teams)
       and result.pool.rounds == before.rounds
       and result.pool.estimates == before.estimates
-      and result.pool.entries == before.entries
+      and result.pool.entrants == before.entrants
   }
 
   // All that's added is that result's line, below a heading if it needs one.
@@ -224,8 +224,10 @@ fn Pool.result_of(self, winner: Str, loser: Str, extent: Extent) -> Result {
 }
 
 fn Pool.record(edit self, real: Result) -> SeriesScore {
-  prove every entry in @entries { fills(played(@bracket, real), entry.picks, entry.champion) } by {
-    sheet.results_keep_sheets(@bracket, real, entry.picks, entry.champion)
+  prove every entrant in @entrants {
+    fills(played(@bracket, real), entrant.picks, entrant.champion)
+  } by {
+    sheet.results_keep_sheets(@bracket, real, entrant.picks, entrant.champion)
   }
 
   @bracket.record(real) catch refusal { fail Refused { why: @explain(real, refusal) } }

@@ -143,12 +143,12 @@ fn advice_table(pool: Pool, best: Advice, style: Style) -> Text {
 }
 
 pub fn entrants_sheet(pool: Pool, name: Str, style: Style) -> Text {
-  entry = pool.entries.first_where(known => known.is_called(name))
+  entrant = pool.entrants.first_where(known => known.is_called(name))
     else fail Refused { why: "[sheets] has no entrant called \"{name}\"" }
   stakes = Stakes(pool)
   scored: ProofOnly<Pool> = proof_only(pool)
-  lines = sheet.by_round(entry.picks).map(pick => (pick, prospect_of(pick, scored, stakes)))
-  sheet_table(pool, lines, entry.champion, expectation_of(entry, scored, stakes), style)
+  lines = sheet.by_round(entrant.picks).map(pick => (pick, prospect_of(pick, scored, stakes)))
+  sheet_table(pool, lines, entrant.champion, expectation_of(entrant, scored, stakes), style)
 }
 
 // A sheet, with each pick's chance of being right and the points that it's expected to earn.
@@ -187,30 +187,30 @@ fn sheet_line(pool: Pool, entrant: Str, filled: Sheet) -> Text {
   "{entrant}, {winners.join(", ")}\n"
 }
 
-pub fn leaderboard(pool: Pool, style: Style) -> Text {
-  if pool.entries.is_empty() {
+pub fn standings(pool: Pool, style: Style) -> Text {
+  if pool.entrants.is_empty() {
     fail Refused { why: "the file has no sheets, so add them under [sheets]" }
   }
 
-  lines = standings.lines(pool)
+  found = standings.of(pool)
   var rows: List<List<Text>> = [["Rank", "Entrant", "Champion", "Points", "Expected", "Most"]]
-  has_win = lines[0].win is not :not_shown
+  has_win = found[0].win is not :not_shown
   if has_win { rows[0].push("Win") }
 
   var rank = 1
-  for at, line in lines {
-    if at > 0 and line.points.compare(lines[at - 1].points) != 0 { rank = at + 1 }
-    entry = pool.entries[line.entrant]
+  for at, standing in found {
+    if at > 0 and standing.points.compare(found[at - 1].points) != 0 { rank = at + 1 }
+    entrant = pool.entrants[standing.entrant]
     var row: List<Text> = [
       "{rank}",
-      entry.name,
-      pool.teams.name(entry.champion),
-      style.points(line.points),
-      style.points(line.expected),
-      style.points(line.most),
+      entrant.name,
+      pool.teams.name(entrant.champion),
+      style.points(standing.points),
+      style.points(standing.expected),
+      style.points(standing.most),
     ]
 
-    match line.win {
+    match standing.win {
       :not_shown => {}
       :out => row.push("out")
       :chance(chance) => row.push(style.chance(chance))

@@ -47,8 +47,8 @@ pub spec fn earned(pool: Pool, part: Bracket, picks: [Pick]) -> Ratio {
 pub spec fn is_first(pool: Pool, finish: Bracket, entrant: Int) -> Bool {
   opaque
 
-  own = pool.entries.get(entrant) else return false
-  every other in pool.entries {
+  own = pool.entrants.get(entrant) else return false
+  every other in pool.entrants {
     earned(pool, finish, other.picks).is_at_most(earned(pool, finish, own.picks))
   }
 }

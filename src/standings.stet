@@ -17,24 +17,24 @@ pub const max_matches_left = 15
 
 pub type Win = not_shown | out | chance(Fraction)
 
-// `entrant` is a place in the pool's entries.
-pub data Line { entrant: Size, points: Fraction, expected: Fraction, most: Fraction, win: Win }
+// `entrant` is a place in the pool's entrants.
+pub data Standing { entrant: Size, points: Fraction, expected: Fraction, most: Fraction, win: Win }
 
 // No way of finishing leaves the entrant below Points or above Most, and some way reaches Most.
-spec fn Line.has_right_scores(self, pool: Pool) -> Bool {
+spec fn Standing.has_right_scores(self, pool: Pool) -> Bool {
   opaque
 
-  entry = pool.entries.get(@entrant) else return false
-  @points.is_exactly(earned(pool, pool.bracket, entry.picks))
-    and @expected.is_exactly(expected_score(pool, entry.picks))
+  own = pool.entrants.get(@entrant) else return false
+  @points.is_exactly(earned(pool, pool.bracket, own.picks))
+    and @expected.is_exactly(expected_score(pool, own.picks))
     and (every finish: Bracket {
       if is_finish_of(finish, pool.bracket) {
-        final = earned(pool, finish, entry.picks)
+        final = earned(pool, finish, own.picks)
         @points.value().is_at_most(final) and final.is_at_most(@most.value())
       }
     })
     and any finish: Bracket {
-      is_finish_of(finish, pool.bracket) and @most.is_exactly(earned(pool, finish, entry.picks))
+      is_finish_of(finish, pool.bracket) and @most.is_exactly(earned(pool, finish, own.picks))
     }
 }
 
@@ -44,37 +44,38 @@ spec fn Win.is_for(self, pool: Pool, entrant: Int) -> Bool {
   if can_be_first(pool, entrant) { self is :chance(_) } else { self is :out }
 }
 
-// Returns a line for each entrant, with the leader first.
-pub fn lines(pool: Pool) -> List<Line> {
-  require pool.entries.size > 0
+// Returns a standing for each entrant, with the leader first.
+pub fn of(pool: Pool) -> List<Standing> {
+  require pool.entrants.size > 0
   claim succeeds == pool.rounds.all(rules => rules.points is not none)
 
-  // Each entrant has one line, with their own scores.
+  // Each entrant has one standing, with their own scores.
   claim if succeeds {
-    result.size == pool.entries.size
-      and every entrant in 0..result.size { result.count(line => line.entrant == entrant) == 1 }
+    result.size == pool.entrants.size and every entrant in 0..result.size {
+      result.count(standing => standing.entrant == entrant) == 1
+    }
   }
 
   claim if succeeds {
-    every line in result {
-      line.has_right_scores(pool) and line.win.is_for(pool, line.entrant)
+    every standing in result {
+      standing.has_right_scores(pool) and standing.win.is_for(pool, standing.entrant)
     }
   }
 
   // The chances of winning have one bottom, and their tops add up to it.
   claim if succeeds and pool.bracket.matches_left() <= 15 {
-    total = result.sum(line => line.win.top())
-    total > 0 and every line in result { line.win.is_out_of(total) }
+    total = result.sum(standing => standing.win.top())
+    total > 0 and every standing in result { standing.win.is_out_of(total) }
   }
 
   stakes = Stakes(pool)
-  cards = pool.entries.map(entry => Card(entry.picks))
+  cards = pool.entrants.map(own => Card(own.picks))
   wins = wins_for(pool, stakes, cards)
   var found = List.filled_by(cards.size, entrant => {
-    line_for(pool, stakes, entrant, cards[entrant], wins[entrant])
+    standing_of(pool, stakes, entrant, cards[entrant], wins[entrant])
   })
 
-  prove found.sum(line => line.win.top()) == wins.sum(win => win.top())
+  prove found.sum(standing => standing.win.top()) == wins.sum(win => win.top())
   found.sort_with(is_ahead)
   found
 }
@@ -100,26 +101,26 @@ fn wins_for(pool: Pool, stakes: Stakes, cards: [Card]) -> List<Win> {
   chances.map(won => if won is some(share) { Win.chance(share) } else { Win.out })
 }
 
-fn line_for(pool: Pool, stakes: Stakes, entrant: Size, card: Card, win: Win) -> Line {
+fn standing_of(pool: Pool, stakes: Stakes, entrant: Size, card: Card, win: Win) -> Standing {
   proved require stakes.are_for(pool) and stakes.have_prizes_of(pool)
-  proved require entrant < pool.entries.size and card.is_for(pool.entries[entrant].picks)
+  proved require entrant < pool.entrants.size and card.is_for(pool.entrants[entrant].picks)
   claim result.entrant == entrant and result.win == win and result.has_right_scores(pool)
 
-  entry = pool.entries[entrant]
-  line = Line {
+  own = pool.entrants[entrant]
+  standing = Standing {
     entrant,
     points: Fraction { top: card.points(pool.bracket, pool, stakes), bottom: stakes.parts },
-    expected: expectation_of(entry, proof_only(pool), stakes),
+    expected: expectation_of(own, proof_only(pool), stakes),
     most: Fraction { top: card.most(pool, stakes), bottom: stakes.parts },
     win,
   }
 
-  proof finishes_are_between(line, card, entry.picks, pool, stakes)
-  line
+  proof finishes_are_between(standing, card, own.picks, pool, stakes)
+  standing
 }
 
-// All lines have the same bottoms, which can be too long to multiply out for each comparison.
-fn is_ahead(one: Line, other: Line) -> Bool {
+// All standings have the same bottoms, which can be too long to multiply out for each comparison.
+fn is_ahead(one: Standing, other: Standing) -> Bool {
   order = one.points.top.compare(other.points.top)
   order > 0 or (order == 0 and one.expected.top.compare(other.expected.top) > 0)
 }

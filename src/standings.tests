@@ -8,13 +8,13 @@ fn sheets_for(plain: Model, choices: Choices) -> List<Outcome> {
   choices.map(choice => outcomes[Int(choice) % outcomes.size])
 }
 
-fn lines_for(plain: Model, sheets: [Outcome]) -> List<Line> {
+fn standings_for(plain: Model, sheets: [Outcome]) -> List<Standing> {
   var text = "{plain.text()}[sheets]\n"
   for at, filled in sheets {
     text += "E{at}, {filled.picks().map(slot => "T{slot}").join(", ")}\n"
   }
 
-  lines(pool.parse(text))
+  of(pool.parse(text))
 }
 
 fn is_same(found: Fraction, top: Int, bottom: Int) -> Bool {
@@ -28,22 +28,22 @@ test "Points, Expected, Most and the order agree with the model" (
   plain = Model(sample)
   ways = plain.finishes()
   sheets = sheets_for(plain, choices)
-  found = lines_for(plain, sheets)
+  found = standings_for(plain, sheets)
 
   var keys = List<(Int, Int, Int)>()
-  for line in found {
-    filled = sheets[line.entrant]
+  for standing in found {
+    filled = sheets[standing.entrant]
     points = plain.points(filled)
     expected = ways.sum(way => way.weight * plain.score(filled, way))
     finals = ways.map(way => plain.score(filled, way))
-    expect is_same(line.points, points, 6) and finals.all(final => final >= points)
-    expect is_same(line.expected, expected, 6 * certain)
-    expect finals.max() is some(most) and is_same(line.most, most, 6)
-    keys.push((-points, -expected, line.entrant))
+    expect is_same(standing.points, points, 6) and finals.all(final => final >= points)
+    expect is_same(standing.expected, expected, 6 * certain)
+    expect finals.max() is some(most) and is_same(standing.most, most, 6)
+    keys.push((-points, -expected, standing.entrant))
   }
 
   expect keys.is_sorted()
-  expect found.map(line => line.entrant).sorted() == List.filled_by(sheets.size, at => at)
+  expect found.map(standing => standing.entrant).sorted() == List.filled_by(sheets.size, at => at)
 }
 
 test "Win agrees with the model, and adds up to one" (sample: Sample, choices: Choices) {
@@ -63,11 +63,11 @@ test "Win agrees with the model, and adds up to one" (sample: Sample, choices: C
   }
 
   expect sixtieths.sum(won => won else 0) == 60 * certain
-  for line in lines_for(plain, sheets) {
-    if sixtieths[line.entrant] is some(won) {
-      expect line.win is :chance(chance) and is_same(chance, won, 60 * certain)
+  for standing in standings_for(plain, sheets) {
+    if sixtieths[standing.entrant] is some(won) {
+      expect standing.win is :chance(chance) and is_same(chance, won, 60 * certain)
     } else {
-      expect line.win is :out
+      expect standing.win is :out
     }
   }
 }
@@ -89,5 +89,5 @@ test "Most may need a pick to go wrong, so that another earns its bonus" {
     [sheets]
     Ann, b, a
     """)
-  expect lines(parsed)[0].most.exact() == "6"
+  expect of(parsed)[0].most.exact() == "6"
 }

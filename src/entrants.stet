@@ -7,7 +7,7 @@ import ./teams { Teams }
 import ./words { name_key }
 
 // An entrant's sheet. Its picks are in the same order as a `Sheet`'s.
-pub type Entry {
+pub type Entrant {
   pub readonly name: Text,
   pub readonly champion: Team,
   pub readonly picks: List<Pick>,
@@ -20,26 +20,27 @@ pub type Entry {
   }
 
 // The row has this entrant's name, and then the winners of these picks.
-pub spec fn Entry.is_listed_in(self, row: Row, teams: Teams) -> Bool {
+pub spec fn Entrant.is_listed_in(self, row: Row, teams: Teams) -> Bool {
   @name == row.cells[0]
     and @picks.size == row.cells.size - 1
     and every at, pick in sheet.by_round(@picks) { teams.find(row.cells[at + 1]) == pick.winner }
 }
 
-pub spec fn are_listed_in(entries: [Entry], rows: [Row], teams: Teams) -> Bool {
-  entries.size == rows.size and every at, entry in entries { entry.is_listed_in(rows[at], teams) }
+pub spec fn are_listed_in(entrants: [Entrant], rows: [Row], teams: Teams) -> Bool {
+  entrants.size == rows.size
+    and every at, entrant in entrants { entrant.is_listed_in(rows[at], teams) }
 }
 
-pub fn Entry.is_called(self, name: Str) -> Bool { name_key(@name) == name_key(name) }
+pub fn Entrant.is_called(self, name: Str) -> Bool { name_key(@name) == name_key(name) }
 
-pub fn read(rows: [Row], teams: Teams, rules: [Rules], bracket: Bracket) -> List<Entry> {
+pub fn read(rows: [Row], teams: Teams, rules: [Rules], bracket: Bracket) -> List<Entrant> {
   require bracket.first() == 0 and bracket.end() == teams.count()
   claim if succeeds { are_listed_in(result, rows, teams) }
   claim if succeeds {
-    every entry in result { fills(bracket, entry.picks, entry.champion) }
+    every entrant in result { fills(bracket, entrant.picks, entrant.champion) }
   }
 
-  var entries = List<Entry>(), names = Set<Text>()
+  var entrants = List<Entrant>(), names = Set<Text>()
   for row in rows {
     name = row.cells[0]
     if name.is_empty() { fail row.mistake("a sheet starts with its entrant's name") }
@@ -48,13 +49,13 @@ pub fn read(rows: [Row], teams: Teams, rules: [Rules], bracket: Bracket) -> List
     }
 
     if not names.add(name_key(name)) { fail row.mistake("{name} is in [sheets] twice") }
-    entries.push(read_entry(row, teams, rules, bracket))
+    entrants.push(read_entrant(row, teams, rules, bracket))
   }
 
-  entries
+  entrants
 }
 
-fn read_entry(row: Row, teams: Teams, rules: [Rules], bracket: Bracket) -> Entry {
+fn read_entrant(row: Row, teams: Teams, rules: [Rules], bracket: Bracket) -> Entrant {
   require bracket.first() == 0 and bracket.end() == teams.count()
   claim if succeeds {
     result.is_listed_in(row, teams) and fills(bracket, result.picks, result.champion)
@@ -82,7 +83,7 @@ fn read_entry(row: Row, teams: Teams, rules: [Rules], bracket: Bracket) -> Entry
   }
 
   proof sheet.losers_stay_out(bracket, picks, champion)
-  Entry { name, champion, picks }
+  Entrant { name, champion, picks }
 }
 
 fn matches_before(part: Bracket, round: Round) -> Size {

@@ -32,8 +32,8 @@ fn complaint(lines: Str) -> Text { verdict_on(() => pool.parse(six_teams + lines
 
 test "a sheet's picks come round by round, in any case, and may go against the results" {
   results = each("", "\n[results]\nHares, beat, Otters\nOwls, beat, Hares")
-  expect pool.parse("{six_teams}Bob, otters, MOLES, Otters, Foxes, Foxes,,{results}").entries == [
-    Entry {
+  expect pool.parse("{six_teams}Bob, otters, MOLES, Otters, Foxes, Foxes,,{results}").entrants == [
+    Entrant {
       name: "Bob",
       champion: 3,
       picks: [
@@ -92,15 +92,15 @@ test "a line is accepted just when the model has it as a way to fill in the brac
   }
 
   expect is_sound
-  expect sheet.by_round(parsed.entries[0].picks).map(pick => plain.teams()[pick.winner]) == winners
+  expect sheet.by_round(parsed.entrants[0].picks).map(pick => plain.teams()[pick.winner]) == winners
 }
 
 test "the line for the best sheet reads back as that sheet" (sample: Sample) {
   text = Model(sample).text()
   parsed = pool.parse(text)
   best = Advice(parsed).sheet
-  expect pool.parse("{text}[sheets]\n{report.picks_line(parsed)}").entries
-    == [Entry { name: "Best", champion: best.champion, picks: best.picks }]
+  expect pool.parse("{text}[sheets]\n{report.picks_line(parsed)}").entrants
+    == [Entrant { name: "Best", champion: best.champion, picks: best.picks }]
 }
 
 test "a sheet of any length that's among the results is told where it goes" (sample: Sample) {
