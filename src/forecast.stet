@@ -200,6 +200,14 @@ pub fn Forecast.find_last_match(self, team: Team, round: Round) -> Size? {
   @matches.find_last_where(found => found.round < round and found.first <= team < found.end)
 }
 
+// The matches that aren't over, round by round, and from the top down in each.
+pub fn matches_to_come(bracket: Bracket, estimates: Estimates) -> List<MatchOdds> {
+  var matches = Forecast(bracket, estimates).matches
+  matches.retain(found => not found.is_over)
+  matches.sort_by(found => found.round)
+  matches
+}
+
 pub data Meeting { upper: Team, lower: Team, chance: Fraction }
 
 // Visits each pair that the results so far allow in this match, with each half's likeliest teams

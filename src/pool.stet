@@ -112,6 +112,11 @@ pub fn draw(teams: Teams, rules: [Rules]) -> Bracket? {
   bracket.draw(teams.slots, rules.map(round => round.wins_needed))
 }
 
+pub fn Pool.entrant_called(self, name: Str) -> read Entrant {
+  @entrants.first_where(entrant => entrant.is_called(name))
+    else fail Refused { why: "[sheets] has no entrant called \"{name}\"" }
+}
+
 // A pool with one more result: its file, and a sentence that says what was entered.
 pub data Entered { pool: Pool, text: Text, summary: Text }
 

@@ -1,15 +1,15 @@
-// The tables that the commands print.
+// Prints each command's answer. Other modules work out the numbers and their order, and this one
+// only names, rounds and lays them out. It has no claims, so all that it does is only tested.
 import unicode
 import ./advice { Advice, Backing, Prospect, expectation_of, prospect_of }
-import ./bracket { Team, has_lost }
-import ./chances { advances, gets_to }
-import ./forecast { Forecast }
+import ./bracket { Team }
+import ./forecast
 import ./fraction { Fraction }
-import ./odds { weight_of }
-import ./pool { Pool, Refused }
+import ./pool { Pool }
 import ./sheet { Pick, Sheet }
 import ./stakes { Stakes }
 import ./standings
+import ./team_odds
 
 pub type Style = rounded | exact
 
@@ -37,68 +37,15 @@ fn Style.table(self, rows: [List<Text>], text_columns: Int) -> Text {
   unicode.format_table(rows, alignments)
 }
 
-// A team's chance of reaching each round after the first, and then of the title.
-data Prospects { team: Team, rounds: List<Fraction>, title: Fraction }
-
-spec fn Prospects.is_right(self, pool: Pool) -> Bool {
-  opaque
-
-  @title.is_exactly(advances(pool.bracket, pool.estimates, @team))
-    and @rounds.size == pool.rounds.size - 1
-    and every at, chance in @rounds {
-      chance.is_exactly(gets_to(pool.bracket, pool.estimates, at + 1, @team))
-    }
-}
-
-fn is_ahead(one: Prospects, other: Prospects) -> Bool {
-  var order = one.title.compare(other.title)
-  for at in reverse 0..one.rounds.size {
-    if order == 0 { order = one.rounds[at].compare(other.rounds[at]) }
-  }
-
-  order > 0
-}
-
-// The rows of the odds table, with the likeliest champion first.
-fn ranking(pool: Pool) -> List<Prospects> {
-  // Each team in the file has one row.
-  claim result.size == pool.teams.count()
-  claim every team in 0..pool.teams.count() { result.count(row => row.team == team) == 1 }
-
-  // Each chance in a row is its team's.
-  claim every row in result { row.is_right(pool) }
-
-  // The rows' title chances add up to one, and a team that has lost has none.
-  claim every row in result {
-    result.sum(other => other.title.top.value()) == row.title.bottom.value()
-  }
-
-  claim every row in result {
-    if has_lost(pool.bracket, row.team) { row.title.top.value() == 0 }
-  }
-
-  outlook = Forecast(pool.bracket, pool.estimates)
-  var rows = List.filled_by(pool.teams.count(), team => Prospects {
-    team,
-    rounds: List.filled_by(pool.rounds.size - 1, at => outlook.reaches(team, at + 1)),
-    title: outlook.wins_title(team),
-  })
-
-  prove rows.sum(row => row.title.top.value())
-    == range_list(0, pool.teams.count()).sum(team => weight_of(outlook.title.shares, team))
-  rows.sort_with(is_ahead)
-  rows
-}
-
 pub fn odds(pool: Pool, style: Style) -> Text {
   var rows: List<List<Text>> = [["Team"]]
   for rules in pool.rounds[1..] { rows[0].push(rules.name) }
   rows[0].push("Title")
 
-  for prospects in ranking(pool) {
-    is_out = pool.bracket.is_out(prospects.team)
-    var row: List<Text> = [pool.teams.name(prospects.team)]
-    for chance in prospects.rounds + [prospects.title] {
+  for found in team_odds.of(pool) {
+    is_out = pool.bracket.is_out(found.team)
+    var row: List<Text> = [pool.teams.name(found.team)]
+    for chance in found.rounds + [found.title] {
       row.push(if is_out and chance.top.is_zero() { "out" } else { style.chance(chance) })
     }
 
@@ -110,10 +57,8 @@ pub fn odds(pool: Pool, style: Style) -> Text {
 
 // Who may meet in each match that isn't over.
 pub fn meetings(pool: Pool, style: Style) -> Text {
-  var matches = Forecast(pool.bracket, pool.estimates).matches
-  matches.retain(found => not found.is_over)
+  matches = forecast.matches_to_come(pool.bracket, pool.estimates)
   if matches.is_empty() { return "Every match has been played.\n" }
-  matches.sort_by(found => found.round)
 
   var rows: List<List<Text>> = [["Round", "Team", "Against", "Chance"]]
   for found in matches {
@@ -143,8 +88,7 @@ fn advice_table(pool: Pool, best: Advice, style: Style) -> Text {
 }
 
 pub fn entrants_sheet(pool: Pool, name: Str, style: Style) -> Text {
-  entrant = pool.entrants.first_where(known => known.is_called(name))
-    else fail Refused { why: "[sheets] has no entrant called \"{name}\"" }
+  entrant = pool.entrant_called(name)
   stakes = Stakes(pool)
   scored: ProofOnly<Pool> = proof_only(pool)
   lines = sheet.by_round(entrant.picks).map(pick => (pick, prospect_of(pick, scored, stakes)))
@@ -188,21 +132,16 @@ fn sheet_line(pool: Pool, entrant: Str, filled: Sheet) -> Text {
 }
 
 pub fn standings(pool: Pool, style: Style) -> Text {
-  if pool.entrants.is_empty() {
-    fail Refused { why: "the file has no sheets, so add them under [sheets]" }
-  }
-
   found = standings.of(pool)
   var rows: List<List<Text>> = [["Rank", "Entrant", "Champion", "Points", "Expected", "Most"]]
   has_win = found[0].win is not :not_shown
   if has_win { rows[0].push("Win") }
 
-  var rank = 1
+  ranks = standings.ranks(found)
   for at, standing in found {
-    if at > 0 and standing.points.compare(found[at - 1].points) != 0 { rank = at + 1 }
     entrant = pool.entrants[standing.entrant]
     var row: List<Text> = [
-      "{rank}",
+      "{ranks[at]}",
       entrant.name,
       pool.teams.name(entrant.champion),
       style.points(standing.points),

@@ -5,7 +5,7 @@ import ./advice { expectation_of, expected_score }
 import ./bracket { Bracket, is_finish_of }
 import ./card { Card, points_are_kept, total_is_earned }
 import ./fraction { Fraction }
-import ./pool { Pool }
+import ./pool { Pool, Refused }
 import ./race
 import ./ratio
 import ./scoring { can_be_first, earned, is_first }
@@ -46,8 +46,7 @@ spec fn Win.is_for(self, pool: Pool, entrant: Int) -> Bool {
 
 // Returns a standing for each entrant, with the leader first.
 pub fn of(pool: Pool) -> List<Standing> {
-  require pool.entrants.size > 0
-  claim succeeds == pool.rounds.all(rules => rules.points is not none)
+  claim succeeds == (pool.entrants.size > 0 and pool.rounds.all(rules => rules.points is not none))
 
   // Each entrant has one standing, with their own scores.
   claim if succeeds {
@@ -68,6 +67,10 @@ pub fn of(pool: Pool) -> List<Standing> {
     total > 0 and every standing in result { standing.win.is_out_of(total) }
   }
 
+  if pool.entrants.is_empty() {
+    fail Refused { why: "the file has no sheets, so add them under [sheets]" }
+  }
+
   stakes = Stakes(pool)
   cards = pool.entrants.map(own => Card(own.picks))
   wins = wins_for(pool, stakes, cards)
@@ -77,6 +80,17 @@ pub fn of(pool: Pool) -> List<Standing> {
 
   prove found.sum(standing => standing.win.top()) == wins.sum(win => win.top())
   found.sort_with(is_ahead)
+  found
+}
+
+// Returns the rank of each of these standings, which have the leader first. Equal points share one.
+pub fn ranks(in_order: [Standing]) -> List<Int> {
+  var found = List<Int>()
+  for at, standing in in_order {
+    is_tied = at > 0 and standing.points.compare(in_order[at - 1].points) == 0
+    found.push(if is_tied { found[at - 1] } else { at + 1 })
+  }
+
   found
 }
 

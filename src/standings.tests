@@ -21,7 +21,7 @@ fn is_same(found: Fraction, top: Int, bottom: Int) -> Bool {
   found.compare(Fraction(top, bottom)) == 0
 }
 
-test "Points, Expected, Most and the order agree with the model" (
+test "Points, Expected, Most, the order and the ranks agree with the model" (
   sample: Sample,
   choices: Choices,
 ) {
@@ -43,6 +43,7 @@ test "Points, Expected, Most and the order agree with the model" (
   }
 
   expect keys.is_sorted()
+  expect ranks(found) == keys.map(own => 1 + keys.count(other => other.0 < own.0))
   expect found.map(standing => standing.entrant).sorted() == List.filled_by(sheets.size, at => at)
 }
 
