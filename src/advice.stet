@@ -8,7 +8,7 @@ import ./fraction { Fraction, nat }
 import ./pool { Pool, Refused }
 import ./ratio { Ratio }
 import ./scoring { worth }
-import ./sheet { Pick, Sheet, fills, follow_results, points_for, score_of }
+import ./sheet { Pick, Sheet, advances_no_loser, fills, follow_results, points_for, score_of }
 import ./stakes { Stakes }
 import ./teams
 
@@ -40,14 +40,7 @@ pub fn Advice.new(pool: Pool) -> Advice {
     }
   }
 
-  // A team that's picked to lose isn't picked to win in that round or a later one.
-  claim if succeeds {
-    every loss in result.sheet.picks {
-      every win in result.sheet.picks {
-        if win.winner == loss.loser { win.round < loss.round }
-      }
-    }
-  }
+  claim if succeeds { advances_no_loser(result.sheet.picks) }
 
   stakes = Stakes(pool)
   proof stakes_follow_results(pool, stakes)
@@ -94,14 +87,7 @@ pub fn Backing.new(pool: Pool, name: Str) -> Backing {
         .equals(expected_score(pool, best.sheet.picks))
   }
 
-  // A team that's picked to lose isn't picked to win in that round or a later one.
-  claim if succeeds {
-    every loss in result.advice.sheet.picks {
-      every win in result.advice.sheet.picks {
-        if win.winner == loss.loser { win.round < loss.round }
-      }
-    }
-  }
+  claim if succeeds { advances_no_loser(result.advice.sheet.picks) }
 
   champion = pool.teams.find(name) else fail Refused { why: teams.unknown(name) }
 

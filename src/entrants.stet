@@ -2,7 +2,7 @@
 import ./bracket { Bracket, Round, Team }
 import ./rounds { Rules }
 import ./sections { Row }
-import ./sheet { Pick, fills }
+import ./sheet { Pick, advances_no_loser, fills }
 import ./teams { Teams }
 import ./words { name_key }
 
@@ -12,12 +12,7 @@ pub type Entrant {
   pub readonly champion: Team,
   pub readonly picks: List<Pick>,
 }
-  // A team that's picked to lose isn't picked to win in that round or a later one.
-  claim every loss in @picks {
-    every win in @picks {
-      if win.winner == loss.loser { win.round < loss.round }
-    }
-  }
+  claim advances_no_loser(@picks)
 
 // The row has this entrant's name, and then the winners of these picks.
 pub spec fn Entrant.is_listed_in(self, row: Row, teams: Teams) -> Bool {

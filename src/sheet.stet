@@ -32,6 +32,15 @@ pub spec fn fills(bracket: Bracket, picks: [Pick], champion: Team) -> Bool {
     and fills(decider.lower, picks[split..picks.size - 1], max(last.winner, last.loser))
 }
 
+// A team that's picked to lose isn't picked to win in that round or a later one.
+pub spec fn advances_no_loser(picks: [Pick]) -> Bool {
+  every loss in picks {
+    every win in picks {
+      if win.winner == loss.loser { win.round < loss.round }
+    }
+  }
+}
+
 pub spec fn score_of(picks: [Pick], stakes: Stakes) -> Int {
   picks.sum(pick => points_for(stakes, pick.round, pick.winner))
 }
@@ -70,12 +79,7 @@ pub fn best(bracket: Bracket, stakes: Stakes) -> Sheet {
     }
   }
 
-  // A team that's picked to lose isn't picked to win in that round or a later one.
-  claim every loss in result.picks {
-    every win in result.picks {
-      if win.winner == loss.loser { win.round < loss.round }
-    }
-  }
+  claim advances_no_loser(result.picks)
 
   // No pick goes against a result.
   claim if follow_results(bracket, stakes) {

@@ -100,11 +100,7 @@ pub proof fn losers_stay_out(bracket: Bracket, picks: [Pick], champion: Team) {
       and pick.round < height(bracket)
   }
 
-  claim every loss in picks {
-    every win in picks {
-      if win.winner == loss.loser { win.round < loss.round }
-    }
-  }
+  claim advances_no_loser(picks)
 
   if bracket is :winner_of(decider) {
     split = decider.upper.end() - decider.upper.first() - 1
