@@ -3,7 +3,6 @@ part proofs/advice
 
 import ./bracket { can_win, has_lost, height }
 import ./chances { gets_to }
-import ./entrants { Entrant }
 import ./fraction { Fraction, nat }
 import ./pool { Pool, Refused }
 import ./ratio { Ratio }
@@ -21,7 +20,6 @@ pub type Advice { pub readonly sheet: Sheet, stakes: Stakes, pub readonly pool: 
   // The sheet is complete, and no pick goes against a result.
   claim fills(@pool.bracket, @sheet.picks, @sheet.champion)
   claim every pick in @sheet.picks { can_win(@pool.bracket, pick.round, pick.winner) }
-  claim @sheet.score.value() == score_of(@sheet.picks, @stakes)
 
 pub spec fn expected_score(pool: Pool, picks: [Pick]) -> Ratio {
   ratio.sum(picks.map(pick => worth(pool, pick.round, pick.winner)))
@@ -115,7 +113,6 @@ pub fn Backing.new(pool: Pool, name: Str) -> Backing {
 // How much more this sheet is expected to score than one that's no better.
 fn Advice.lead_over(self, other: Sheet) -> Fraction {
   proved require fills(@pool.bracket, other.picks, other.champion)
-  proved require other.score.value() == score_of(other.picks, @stakes)
   proved require expected_score(@pool, other.picks).is_at_most(expected_score(@pool, @sheet.picks))
   claim expected_score(@pool, other.picks)
     .plus(result.value())
@@ -126,27 +123,20 @@ fn Advice.lead_over(self, other: Sheet) -> Fraction {
 
   spec ours = expected_score(@pool, @sheet.picks)
   spec theirs = expected_score(@pool, other.picks)
-  proof score_is_expected(@pool, @stakes, @sheet)
 
-  // The other score is out of the same whole, so it's enough to subtract their tops.
-  proof score_is_expected(@pool, @stakes, other)
-  proof ratio.order(theirs, ours, other.score.value(), @sheet.score.value(), @stakes.whole.value())
-  top = @sheet.score.checked_sub(other.score) else panic("the other sheet scores no more")
-  proof ratio.subtract(
-    ours,
-    theirs,
-    @sheet.score.value(),
-    other.score.value(),
-    @stakes.whole.value(),
-  )
+  // Both scores are out of the same whole, so it's enough to subtract their tops.
+  our_top = @score().top
+  their_top = expectation_of(other, @pool, @stakes).top
+  proof ratio.order(theirs, ours, their_top.value(), our_top.value(), @stakes.whole.value())
+  top = our_top.checked_sub(their_top) else panic("the other sheet scores no more")
+  proof ratio.subtract(ours, theirs, our_top.value(), their_top.value(), @stakes.whole.value())
   Fraction { top, bottom: @stakes.whole }
 }
 
 pub fn Advice.score(self) -> Fraction {
   claim result.is_exactly(expected_score(@pool, @sheet.picks))
 
-  proof score_is_expected(@pool, @stakes, @sheet)
-  Fraction { top: @sheet.score, bottom: @stakes.whole }
+  expectation_of(@sheet, @pool, @stakes)
 }
 
 pub fn Advice.prospect(self, pick: Pick) -> Prospect {
@@ -178,22 +168,17 @@ pub fn prospect_of(pick: Pick, pool: ProofOnly<Pool>, stakes: Stakes) -> Prospec
   }
 }
 
-pub fn expectation_of(entrant: Entrant, pool: ProofOnly<Pool>, stakes: Stakes) -> Fraction {
-  proved require stakes.are_for(pool) and fills(pool.bracket, entrant.picks, entrant.champion)
-  claim result.is_exactly(expected_score(pool, entrant.picks)) and result.bottom == stakes.whole
+pub fn expectation_of(filled: Sheet, pool: ProofOnly<Pool>, stakes: Stakes) -> Fraction {
+  proved require stakes.are_for(pool) and fills(pool.bracket, filled.picks, filled.champion)
+  claim result.is_exactly(expected_score(pool, filled.picks)) and result.bottom == stakes.whole
 
   var top = nat(0)
-  for at, pick in entrant.picks {
-    invariant top.value() == score_of(entrant.picks[..at], stakes)
+  for at, pick in filled.picks {
+    invariant top.value() == score_of(filled.picks[..at], stakes)
 
     top = top.add(stakes.of(pick.round, pick.winner).points)
   }
 
-  proof score_is_expected(pool, stakes, Sheet {
-    champion: entrant.champion,
-    picks: entrant.picks,
-    score: top,
-  })
-
+  proof score_is_expected(pool, stakes, filled)
   Fraction { top, bottom: stakes.whole }
 }

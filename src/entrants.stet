@@ -2,23 +2,21 @@
 import ./bracket { Bracket, Round, Team }
 import ./rounds { Rules }
 import ./sections { Row }
-import ./sheet { Pick, advances_no_loser, fills }
+import ./sheet { Pick, Sheet, advances_no_loser, fills }
 import ./teams { Teams }
 import ./words { name_key }
 
-// An entrant's sheet. Its picks are in the same order as a `Sheet`'s.
-pub type Entrant {
-  pub readonly name: Text,
-  pub readonly champion: Team,
-  pub readonly picks: List<Pick>,
-}
-  claim advances_no_loser(@picks)
+// A person who has handed in a sheet.
+pub type Entrant { pub readonly name: Text, pub readonly sheet: Sheet }
+  claim advances_no_loser(@sheet.picks)
 
 // The row has this entrant's name, and then the winners of these picks.
 pub spec fn Entrant.is_listed_in(self, row: Row, teams: Teams) -> Bool {
   @name == row.cells[0]
-    and @picks.size == row.cells.size - 1
-    and every at, pick in sheet.by_round(@picks) { teams.find(row.cells[at + 1]) == pick.winner }
+    and @sheet.picks.size == row.cells.size - 1
+    and every at, pick in sheet.by_round(@sheet.picks) {
+      teams.find(row.cells[at + 1]) == pick.winner
+    }
 }
 
 pub spec fn are_listed_in(entrants: [Entrant], rows: [Row], teams: Teams) -> Bool {
@@ -32,7 +30,7 @@ pub fn read(rows: [Row], teams: Teams, rules: [Rules], bracket: Bracket) -> List
   require bracket.first() == 0 and bracket.end() == teams.count()
   claim if succeeds { are_listed_in(result, rows, teams) }
   claim if succeeds {
-    every entrant in result { fills(bracket, entrant.picks, entrant.champion) }
+    every entrant in result { fills(bracket, entrant.sheet.picks, entrant.sheet.champion) }
   }
 
   var entrants = List<Entrant>(), names = Set<Text>()
@@ -53,7 +51,7 @@ pub fn read(rows: [Row], teams: Teams, rules: [Rules], bracket: Bracket) -> List
 fn read_entrant(row: Row, teams: Teams, rules: [Rules], bracket: Bracket) -> Entrant {
   require bracket.first() == 0 and bracket.end() == teams.count()
   claim if succeeds {
-    result.is_listed_in(row, teams) and fills(bracket, result.picks, result.champion)
+    result.is_listed_in(row, teams) and fills(bracket, result.sheet.picks, result.sheet.champion)
   }
 
   name = row.cells[0]
@@ -78,7 +76,7 @@ fn read_entrant(row: Row, teams: Teams, rules: [Rules], bracket: Bracket) -> Ent
   }
 
   proof sheet.losers_stay_out(bracket, picks, champion)
-  Entrant { name, champion, picks }
+  Entrant { name, sheet: Sheet { champion, picks } }
 }
 
 fn matches_before(part: Bracket, round: Round) -> Size {

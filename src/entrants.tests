@@ -35,14 +35,16 @@ test "a sheet's picks come round by round, in any case, and may go against the r
   expect pool.parse("{six_teams}Bob, otters, MOLES, Otters, Foxes, Foxes,,{results}").entrants == [
     Entrant {
       name: "Bob",
-      champion: 3,
-      picks: [
-        Pick { round: 0, winner: 2, loser: 1 },
-        Pick { round: 1, winner: 2, loser: 0 },
-        Pick { round: 0, winner: 5, loser: 4 },
-        Pick { round: 1, winner: 3, loser: 5 },
-        Pick { round: 2, winner: 3, loser: 2 },
-      ],
+      sheet: Sheet {
+        champion: 3,
+        picks: [
+          Pick { round: 0, winner: 2, loser: 1 },
+          Pick { round: 1, winner: 2, loser: 0 },
+          Pick { round: 0, winner: 5, loser: 4 },
+          Pick { round: 1, winner: 3, loser: 5 },
+          Pick { round: 2, winner: 3, loser: 2 },
+        ],
+      },
     },
   ]
 }
@@ -92,7 +94,8 @@ test "a line is accepted just when the model has it as a way to fill in the brac
   }
 
   expect is_sound
-  expect sheet.by_round(parsed.entrants[0].picks).map(pick => plain.teams()[pick.winner]) == winners
+  expect sheet.by_round(parsed.entrants[0].sheet.picks).map(pick => plain.teams()[pick.winner])
+    == winners
 }
 
 test "the line for the best sheet reads back as that sheet" (sample: Sample) {
@@ -100,7 +103,7 @@ test "the line for the best sheet reads back as that sheet" (sample: Sample) {
   parsed = pool.parse(text)
   best = Advice(parsed).sheet
   expect pool.parse("{text}[sheets]\n{report.picks_line(parsed)}").entrants
-    == [Entrant { name: "Best", champion: best.champion, picks: best.picks }]
+    == [Entrant { name: "Best", sheet: best }]
 }
 
 test "a sheet of any length that's among the results is told where it goes" (sample: Sample) {

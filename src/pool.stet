@@ -25,7 +25,7 @@ pub type Pool {
   claim @bracket.ends_before(@rounds.size)
 
   // Each entrant has a pick for each match, between the teams that their sheet sent there.
-  claim every entrant in @entrants { fills(@bracket, entrant.picks, entrant.champion) }
+  claim every entrant in @entrants { fills(@bracket, entrant.sheet.picks, entrant.sheet.champion) }
 
   // No series is longer than 99 games. All odds, and all that's saved, come from a Pool.
   claim every rules in @rounds { 2 * rules.wins_needed - 1 <= 99 }
@@ -230,9 +230,9 @@ fn Pool.result_of(self, winner: Str, loser: Str, extent: Extent) -> Result {
 
 fn Pool.record(edit self, real: Result) -> SeriesScore {
   prove every entrant in @entrants {
-    fills(played(@bracket, real), entrant.picks, entrant.champion)
+    fills(played(@bracket, real), entrant.sheet.picks, entrant.sheet.champion)
   } by {
-    sheet.results_keep_sheets(@bracket, real, entrant.picks, entrant.champion)
+    sheet.results_keep_sheets(@bracket, real, entrant.sheet.picks, entrant.sheet.champion)
   }
 
   @bracket.record(real) catch refusal { fail Refused { why: @explain(real, refusal) } }

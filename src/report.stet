@@ -91,8 +91,14 @@ pub fn entrants_sheet(pool: Pool, name: Str, style: Style) -> Text {
   entrant = pool.entrant_called(name)
   stakes = Stakes(pool)
   scored: ProofOnly<Pool> = proof_only(pool)
-  lines = sheet.by_round(entrant.picks).map(pick => (pick, prospect_of(pick, scored, stakes)))
-  sheet_table(pool, lines, entrant.champion, expectation_of(entrant, scored, stakes), style)
+  lines = sheet.by_round(entrant.sheet.picks).map(pick => (pick, prospect_of(pick, scored, stakes)))
+  sheet_table(
+    pool,
+    lines,
+    entrant.sheet.champion,
+    expectation_of(entrant.sheet, scored, stakes),
+    style,
+  )
 }
 
 // A sheet, with each pick's chance of being right and the points that it's expected to earn.
@@ -143,7 +149,7 @@ pub fn standings(pool: Pool, style: Style) -> Text {
     var row: List<Text> = [
       "{ranks[at]}",
       entrant.name,
-      pool.teams.name(entrant.champion),
+      pool.teams.name(entrant.sheet.champion),
       style.points(standing.points),
       style.points(standing.expected),
       style.points(standing.most),

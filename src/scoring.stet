@@ -49,7 +49,7 @@ pub spec fn is_first(pool: Pool, finish: Bracket, entrant: Int) -> Bool {
 
   own = pool.entrants.get(entrant) else return false
   every other in pool.entrants {
-    earned(pool, finish, other.picks).is_at_most(earned(pool, finish, own.picks))
+    earned(pool, finish, other.sheet.picks).is_at_most(earned(pool, finish, own.sheet.picks))
   }
 }
 

@@ -1,4 +1,4 @@
-// Fills in the prediction sheet with the highest expected score.
+// What a prediction sheet is, and how to fill in the one with the highest expected score.
 part proofs/sheet
 
 import big { Nat }
@@ -8,9 +8,9 @@ import ./stakes { Stakes }
 
 pub data Pick { round: Round, winner: Team, loser: Team }
 
-// The picks are those of the upper half, then those of the lower, and then the last match's. The
-// score is out of the stakes' `whole`.
-pub data Sheet { champion: Team, picks: List<Pick>, score: Nat }
+// A sheet that's recommended, or an entrant's. The picks are those of the upper half, then those of
+// the lower, and then the last match's.
+pub data Sheet { champion: Team, picks: List<Pick> }
 
 // The order in which picks are printed and typed: round by round, and from the top down in each.
 pub fn by_round(picks: [Pick]) -> List<Pick> { picks.sorted_by(pick => pick.round) }
@@ -70,12 +70,11 @@ pub spec fn follow_results(bracket: Bracket, stakes: Stakes) -> Bool {
 
 pub fn best(bracket: Bracket, stakes: Stakes) -> Sheet {
   claim fills(bracket, result.picks, result.champion)
-  claim result.score.value() == score_of(result.picks, stakes)
 
   // No other way to fill in the sheet scores more.
   claim every rival: Sheet {
     if fills(bracket, rival.picks, rival.champion) {
-      score_of(rival.picks, stakes) <= result.score.value()
+      score_of(rival.picks, stakes) <= score_of(result.picks, stakes)
     }
   }
 
@@ -86,12 +85,12 @@ pub fn best(bracket: Bracket, stakes: Stakes) -> Sheet {
     every pick in result.picks { can_win(bracket, pick.round, pick.winner) }
   }
 
-  sheets = best_for_each_champion(bracket, stakes)
-  chosen = sheets[choose(proof_only(bracket), sheets, stakes)]
+  candidates = best_for_each_champion(bracket, stakes)
+  chosen = candidates[choose(proof_only(bracket), candidates, stakes)].sheet
   proof losers_stay_out(bracket, chosen.picks, chosen.champion)
   prove every rival: Sheet {
     if fills(bracket, rival.picks, rival.champion) {
-      score_of(rival.picks, stakes) <= chosen.score.value()
+      score_of(rival.picks, stakes) <= score_of(chosen.picks, stakes)
     }
   } by {
     none_is_better(bracket, stakes, rival.picks, rival.champion)
@@ -104,12 +103,11 @@ pub fn best(bracket: Bracket, stakes: Stakes) -> Sheet {
 pub fn best_with(bracket: Bracket, stakes: Stakes, champion: Team) -> Sheet {
   require bracket.has(champion)
   claim result.champion == champion and fills(bracket, result.picks, champion)
-  claim result.score.value() == score_of(result.picks, stakes)
 
   // No other sheet with this champion scores more.
   claim every rival: Sheet {
     if fills(bracket, rival.picks, champion) {
-      score_of(rival.picks, stakes) <= result.score.value()
+      score_of(rival.picks, stakes) <= score_of(result.picks, stakes)
     }
   } by {
     none_is_better(bracket, stakes, rival.picks, champion)
@@ -120,18 +118,22 @@ pub fn best_with(bracket: Bracket, stakes: Stakes, champion: Team) -> Sheet {
     every pick in result.picks { can_win(bracket, pick.round, pick.winner) }
   }
 
-  chosen = best_for_each_champion(bracket, stakes)[champion - bracket.first()]
+  chosen = best_for_each_champion(bracket, stakes)[champion - bracket.first()].sheet
   proof losers_stay_out(bracket, chosen.picks, champion)
   chosen
 }
 
+// The search keeps each sheet with its expected score, which is out of the stakes' `whole`.
+data Candidate { sheet: Sheet, score: Nat }
+
 // For each team, returns the best sheet on which it comes through this part of the bracket. That's
 // its best way through its own half, and the best sheet of any kind for the other half.
-fn best_for_each_champion(bracket: Bracket, stakes: Stakes) -> List<Sheet> {
+fn best_for_each_champion(bracket: Bracket, stakes: Stakes) -> List<Candidate> {
   claim are_best(bracket, stakes, result)
 
-  :winner_of(decider) =
-    bracket else return [Sheet { champion: bracket.first(), picks: [], score: nat(0) }]
+  :winner_of(decider) = bracket
+    else return [Candidate { sheet: Sheet { champion: bracket.first(), picks: [] }, score: nat(0) }]
+
   uppers = best_for_each_champion(decider.upper, stakes)
   lowers = best_for_each_champion(decider.lower, stakes)
   best_upper = uppers[choose(proof_only(decider.upper), uppers, stakes)]
@@ -149,65 +151,81 @@ fn best_for_each_champion(bracket: Bracket, stakes: Stakes) -> List<Sheet> {
 }
 
 // Adds a pick for a match to the sheets for its two halves.
-fn join(decider: Match, upper: Sheet, lower: Sheet, stakes: Stakes, upper_wins: Bool) -> Sheet {
+fn join(
+  decider: Match,
+  upper: Candidate,
+  lower: Candidate,
+  stakes: Stakes,
+  upper_wins: Bool,
+) -> Candidate {
   proved require is_sound(decider.upper, stakes, upper) and is_sound(decider.lower, stakes, lower)
   proved require keeps_to_results(decider.upper, stakes, upper)
   proved require keeps_to_results(decider.lower, stakes, lower)
   proved require if follow_results(:winner_of(decider), stakes) {
     not if upper_wins {
-      has_lost(decider.lower, lower.champion)
+      has_lost(decider.lower, lower.sheet.champion)
     } else {
-      has_lost(decider.upper, upper.champion)
+      has_lost(decider.upper, upper.sheet.champion)
     }
   }
 
   claim is_sound(:winner_of(decider), stakes, result)
   claim keeps_to_results(:winner_of(decider), stakes, result)
-  claim result.champion == if upper_wins { upper.champion } else { lower.champion }
+  claim result.sheet.champion
+    == if upper_wins { upper.sheet.champion } else { lower.sheet.champion }
   claim result.score.value()
     == upper.score.value()
       + lower.score.value()
-      + points_for(stakes, decider.round, result.champion)
+      + points_for(stakes, decider.round, result.sheet.champion)
 
   (winner, loser) = if upper_wins {
-    (upper.champion, lower.champion)
+    (upper.sheet.champion, lower.sheet.champion)
   } else {
-    (lower.champion, upper.champion)
+    (lower.sheet.champion, upper.sheet.champion)
   }
 
   proof halves_follow_results(decider, stakes)
-  picks = upper.picks + lower.picks + [Pick { round: decider.round, winner, loser }]
+  picks = upper.sheet.picks + lower.sheet.picks + [Pick { round: decider.round, winner, loser }]
   score = upper.score.add(lower.score).add(stakes.of(decider.round, winner).points)
-  Sheet { champion: winner, picks, score }
+  Candidate { sheet: Sheet { champion: winner, picks }, score }
 }
 
 // Finds the best of all the sheets for a part of the bracket.
-fn choose(part: ProofOnly<Bracket>, sheets: [Sheet], stakes: Stakes) -> Size {
-  proved require are_best(part, stakes, sheets)
-  claim result < sheets.size and sheets[result].score.value() == most(part, stakes, part.end())
-  claim if follow_results(part, stakes) { not has_lost(part, sheets[result].champion) }
+fn choose(part: ProofOnly<Bracket>, candidates: [Candidate], stakes: Stakes) -> Size {
+  proved require are_best(part, stakes, candidates)
+  claim result < candidates.size
+    and candidates[result].score.value() == most(part, stakes, part.end())
+  claim if follow_results(part, stakes) { not has_lost(part, candidates[result].sheet.champion) }
 
-  at = find_best(sheets, stakes)
-  proof highest_is_most(part, stakes, sheets, sheets[at])
-  proof best_is_still_in(part, stakes, sheets, at)
+  at = find_best(candidates, stakes)
+  proof highest_is_most(part, stakes, candidates, candidates[at])
+  proof best_is_still_in(part, stakes, candidates, at)
   at
 }
 
 // Of sheets that score the same, this finds the first whose champion is the likeliest.
-fn find_best(sheets: [Sheet], stakes: Stakes) -> Size {
-  require sheets.size > 0
-  claim result < sheets.size
-  claim every sheet in sheets { sheet.score.value() <= sheets[result].score.value() }
-  claim wins_ties(sheets[result], sheets, stakes) or not end_together(sheets)
+fn find_best(candidates: [Candidate], stakes: Stakes) -> Size {
+  require candidates.size > 0
+  claim result < candidates.size
+  claim every candidate in candidates {
+    candidate.score.value() <= candidates[result].score.value()
+  }
+
+  claim wins_ties(candidates[result], candidates, stakes) or not end_together(candidates)
 
   var found: Size = 0
-  for at, sheet in sheets {
+  for at, candidate in candidates {
     // The sheet that's found is the best so far, and a tie never goes to a team that's out.
-    invariant every seen in sheets[..at] { seen.score.value() <= sheets[found].score.value() }
-    invariant wins_ties(sheets[found], sheets[..at], stakes) or not end_together(sheets)
+    invariant every seen in candidates[..at] {
+      seen.score.value() <= candidates[found].score.value()
+    }
 
-    order = sheet.score.compare(sheets[found].score)
-    if order > 0 or (order == 0 and is_likelier(sheet, sheets[found], stakes)) { found = at }
+    invariant wins_ties(candidates[found], candidates[..at], stakes) or not end_together(candidates)
+
+    order = candidate.score.compare(candidates[found].score)
+    if order > 0 or (order == 0 and is_likelier(candidate.sheet, candidates[found].sheet, stakes)) {
+      found = at
+    }
   }
 
   found

@@ -1,3 +1,4 @@
+import ./advice { expectation_of }
 import ./fraction { Fraction }
 import ./model { Model, Outcome, Sample, certain, nobody }
 import ./pool
@@ -6,7 +7,7 @@ fn best_for(text: Str) -> (Sheet, Text) {
   parsed = pool.parse(text)
   stakes = Stakes(parsed)
   found = best(parsed.bracket, stakes)
-  (found, Fraction { top: found.score, bottom: stakes.whole }.exact())
+  (found, expectation_of(found, proof_only(parsed), stakes).exact())
 }
 
 // Every way to fill in the model's bracket, with its expected score in sixths of `certain`.
@@ -58,7 +59,7 @@ test "the sheet for a champion is the best of the model's that have it" (sample:
   stakes = Stakes(parsed)
   for team, slot in plain.teams() {
     found = best_with(parsed.bracket, stakes, team)
-    score = Fraction { top: found.score, bottom: stakes.whole }.exact()
+    score = expectation_of(found, proof_only(parsed), stakes).exact()
     expect found.champion == team
     expect_best_of(sheets.filter(((way, _)) => way.winners[1] == slot), plain, found, score)
   }

@@ -24,7 +24,7 @@ pub data Standing { entrant: Size, points: Fraction, expected: Fraction, most: F
 spec fn Standing.has_right_scores(self, pool: Pool) -> Bool {
   opaque
 
-  own = pool.entrants.get(@entrant) else return false
+  own = pool.entrants.get(@entrant)?.sheet else return false
   @points.is_exactly(earned(pool, pool.bracket, own.picks))
     and @expected.is_exactly(expected_score(pool, own.picks))
     and (every finish: Bracket {
@@ -72,7 +72,7 @@ pub fn of(pool: Pool) -> List<Standing> {
   }
 
   stakes = Stakes(pool)
-  cards = pool.entrants.map(own => Card(own.picks))
+  cards = pool.entrants.map(entrant => Card(entrant.sheet.picks))
   wins = wins_for(pool, stakes, cards)
   var found = List.filled_by(cards.size, entrant => {
     standing_of(pool, stakes, entrant, cards[entrant], wins[entrant])
@@ -117,10 +117,10 @@ fn wins_for(pool: Pool, stakes: Stakes, cards: [Card]) -> List<Win> {
 
 fn standing_of(pool: Pool, stakes: Stakes, entrant: Size, card: Card, win: Win) -> Standing {
   proved require stakes.are_for(pool) and stakes.have_prizes_of(pool)
-  proved require entrant < pool.entrants.size and card.is_for(pool.entrants[entrant].picks)
+  proved require entrant < pool.entrants.size and card.is_for(pool.entrants[entrant].sheet.picks)
   claim result.entrant == entrant and result.win == win and result.has_right_scores(pool)
 
-  own = pool.entrants[entrant]
+  own = pool.entrants[entrant].sheet
   standing = Standing {
     entrant,
     points: Fraction { top: card.points(pool.bracket, pool, stakes), bottom: stakes.parts },

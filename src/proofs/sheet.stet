@@ -2,27 +2,27 @@
 // that it picked to lose.
 part of sheet
 
-spec fn is_sound(bracket: Bracket, stakes: Stakes, sheet: Sheet) -> Bool {
-  fills(bracket, sheet.picks, sheet.champion)
-    and sheet.score.value() == score_of(sheet.picks, stakes)
+spec fn is_sound(bracket: Bracket, stakes: Stakes, candidate: Candidate) -> Bool {
+  fills(bracket, candidate.sheet.picks, candidate.sheet.champion)
+    and candidate.score.value() == score_of(candidate.sheet.picks, stakes)
 }
 
 // If the sheet's champion is still in, all of its picks are possible.
-spec fn keeps_to_results(bracket: Bracket, stakes: Stakes, sheet: Sheet) -> Bool {
-  if follow_results(bracket, stakes) and not has_lost(bracket, sheet.champion) {
-    every pick in sheet.picks { has_chance(stakes, pick.round, pick.winner) }
+spec fn keeps_to_results(bracket: Bracket, stakes: Stakes, candidate: Candidate) -> Bool {
+  if follow_results(bracket, stakes) and not has_lost(bracket, candidate.sheet.champion) {
+    every pick in candidate.sheet.picks { has_chance(stakes, pick.round, pick.winner) }
   } else {
     true
   }
 }
 
 // These are the best sheets for each champion, from the top down.
-spec fn are_best(bracket: Bracket, stakes: Stakes, sheets: [Sheet]) -> Bool {
-  sheets.size == bracket.end() - bracket.first() and every at, sheet in sheets {
-    sheet.champion == bracket.first() + at
-      and is_sound(bracket, stakes, sheet)
-      and sheet.score.value() == most_with(bracket, stakes, sheet.champion)
-      and keeps_to_results(bracket, stakes, sheet)
+spec fn are_best(bracket: Bracket, stakes: Stakes, candidates: [Candidate]) -> Bool {
+  candidates.size == bracket.end() - bracket.first() and every at, candidate in candidates {
+    candidate.sheet.champion == bracket.first() + at
+      and is_sound(bracket, stakes, candidate)
+      and candidate.score.value() == most_with(bracket, stakes, candidate.sheet.champion)
+      and keeps_to_results(bracket, stakes, candidate)
   }
 }
 
@@ -57,14 +57,19 @@ proof fn most_is_highest(bracket: Bracket, stakes: Stakes, end: Int, champion: I
   if champion < end - 1 { most_is_highest(bracket, stakes, end - 1, champion) }
 }
 
-proof fn highest_is_most(bracket: Bracket, stakes: Stakes, sheets: [Sheet], highest: Sheet) {
-  require sheets.size == bracket.end() - bracket.first()
-  require every at, _ in sheets {
+proof fn highest_is_most(
+  bracket: Bracket,
+  stakes: Stakes,
+  candidates: [Candidate],
+  highest: Candidate,
+) {
+  require candidates.size == bracket.end() - bracket.first()
+  require every at, _ in candidates {
     most_with(bracket, stakes, bracket.first() + at) <= highest.score.value()
   }
 
-  require bracket.has(highest.champion)
-  require highest.score.value() == most_with(bracket, stakes, highest.champion)
+  require bracket.has(highest.sheet.champion)
+  require highest.score.value() == most_with(bracket, stakes, highest.sheet.champion)
   claim highest.score.value() == most(bracket, stakes, bracket.end())
 }
 
@@ -183,30 +188,30 @@ proof fn winner_has_most(bracket: Bracket, stakes: Stakes, winner: Team, end: In
   }
 }
 
-spec fn last_round(sheet: Sheet) -> Int { sheet.picks.last()?.round else -1 }
+spec fn last_round(candidate: Candidate) -> Int { candidate.sheet.picks.last()?.round else -1 }
 
-spec fn end_together(sheets: [Sheet]) -> Bool {
-  every sheet in sheets { last_round(sheet) == last_round(sheets[0]) }
+spec fn end_together(candidates: [Candidate]) -> Bool {
+  every candidate in candidates { last_round(candidate) == last_round(candidates[0]) }
 }
 
 // If some sheet that scores as much has a champion with a chance, so has the chosen one.
-spec fn wins_ties(chosen: Sheet, sheets: [Sheet], stakes: Stakes) -> Bool {
-  has_chance(stakes, last_round(chosen), chosen.champion) or every sheet in sheets {
-    sheet.score.value() < chosen.score.value()
-      or not has_chance(stakes, last_round(chosen), sheet.champion)
+spec fn wins_ties(chosen: Candidate, candidates: [Candidate], stakes: Stakes) -> Bool {
+  has_chance(stakes, last_round(chosen), chosen.sheet.champion) or every candidate in candidates {
+    candidate.score.value() < chosen.score.value()
+      or not has_chance(stakes, last_round(chosen), candidate.sheet.champion)
   }
 }
 
-proof fn best_is_still_in(bracket: Bracket, stakes: Stakes, sheets: [Sheet], at: Int) {
-  require are_best(bracket, stakes, sheets), 0 <= at < sheets.size
-  require wins_ties(sheets[at], sheets, stakes) or not end_together(sheets)
-  claim if follow_results(bracket, stakes) { not has_lost(bracket, sheets[at].champion) }
+proof fn best_is_still_in(bracket: Bracket, stakes: Stakes, candidates: [Candidate], at: Int) {
+  require are_best(bracket, stakes, candidates), 0 <= at < candidates.size
+  require wins_ties(candidates[at], candidates, stakes) or not end_together(candidates)
+  claim if follow_results(bracket, stakes) { not has_lost(bracket, candidates[at].sheet.champion) }
 
   if follow_results(bracket, stakes) and bracket is :winner_of(decider) {
-    prove every sheet in sheets { last_round(sheet) == decider.round }
-    stand_in_is_as_good(bracket, stakes, sheets[at].champion)
-    other = sheets[stand_in(bracket, sheets[at].champion) - bracket.first()]
-    prove other.score.value() >= sheets[at].score.value()
-      and has_chance(stakes, decider.round, other.champion)
+    prove every candidate in candidates { last_round(candidate) == decider.round }
+    stand_in_is_as_good(bracket, stakes, candidates[at].sheet.champion)
+    other = candidates[stand_in(bracket, candidates[at].sheet.champion) - bracket.first()]
+    prove other.score.value() >= candidates[at].score.value()
+      and has_chance(stakes, decider.round, other.sheet.champion)
   }
 }

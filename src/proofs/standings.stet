@@ -49,7 +49,7 @@ proof fn finishes_are_between(
 
 spec fn are_cards_of(cards: [Card], pool: Pool) -> Bool {
   cards.size == pool.entrants.size
-    and every at, card in cards { card.is_for(pool.entrants[at].picks) }
+    and every at, card in cards { card.is_for(pool.entrants[at].sheet.picks) }
 }
 
 spec fn Win.top(self) -> Int {
@@ -65,17 +65,17 @@ proof fn leader_is_first(entrant: Int, finish: Bracket, cards: [Card], pool: Poo
   require is_finish_of(finish, pool.bracket)
   claim race.leads(entrant, finish, cards, pool, stakes) == is_first(pool, finish, entrant)
 
-  own = earned(pool, finish, pool.entrants[entrant].picks)
+  own = earned(pool, finish, pool.entrants[entrant].sheet.picks)
   own_top = cards[entrant].total(finish, pool, stakes)
-  total_is_earned(cards[entrant], pool.entrants[entrant].picks, finish, pool, stakes)
+  total_is_earned(cards[entrant], pool.entrants[entrant].sheet.picks, finish, pool, stakes)
   prove every at, other in pool.entrants {
-    earned(pool, finish, other.picks).is_at_most(own)
+    earned(pool, finish, other.sheet.picks).is_at_most(own)
       == (cards[at].total(finish, pool, stakes) <= own_top)
   } by {
     // Both scores are out of the same parts, so it's enough to compare their tops.
-    total_is_earned(cards[at], other.picks, finish, pool, stakes)
+    total_is_earned(cards[at], other.sheet.picks, finish, pool, stakes)
     top = cards[at].total(finish, pool, stakes)
-    ratio.order(earned(pool, finish, other.picks), own, top, own_top, stakes.parts.value())
+    ratio.order(earned(pool, finish, other.sheet.picks), own, top, own_top, stakes.parts.value())
   }
 }
 
