@@ -1,44 +1,40 @@
-// The best sheet for a pool's own stakes, and what it or an entrant's sheet is expected to earn.
+// The sheet that `picks` recommends for a pool, with or without a chosen champion.
 part proofs/advice
 
-import ./bracket { can_win, has_lost, height }
-import ./chances { gets_to }
-import ./fraction { Fraction, nat }
+import ./appraisal { Appraisal, expected_score, score_is_expected }
+import ./bracket { can_win, has_lost }
+import ./fraction { Fraction }
 import ./pool { Pool, Refused }
-import ./ratio { Ratio }
-import ./scoring { worth }
-import ./sheet { Pick, Sheet, advances_no_loser, fills, follow_results, points_for, score_of }
+import ./ratio
+import ./sheet { Sheet, advances_no_loser, fills, follow_results, score_of }
 import ./stakes { Stakes }
 import ./teams
 
-// A pick's chance of being right, and the points that it's expected to earn.
-pub data Prospect { chance: Fraction, points: Fraction }
-
-pub type Advice { pub readonly sheet: Sheet, stakes: Stakes, pub readonly pool: ProofOnly<Pool> }
-  claim @stakes.are_for(@pool)
-
-  // The sheet is complete, and no pick goes against a result.
-  claim fills(@pool.bracket, @sheet.picks, @sheet.champion)
-  claim every pick in @sheet.picks { can_win(@pool.bracket, pick.round, pick.winner) }
-
-pub spec fn expected_score(pool: Pool, picks: [Pick]) -> Ratio {
-  ratio.sum(picks.map(pick => worth(pool, pick.round, pick.winner)))
-}
+// There's a cost just if the champion was chosen. It's how far this sheet's expected score is below
+// the best of all.
+pub type Advice { pub readonly appraisal: Appraisal, pub readonly cost: Fraction? }
+  // No pick goes against a result.
+  claim every pick in @appraisal.sheet.picks {
+    can_win(@appraisal.pool.bracket, pick.round, pick.winner)
+  }
 
 pub fn Advice.new(pool: Pool) -> Advice {
   claim succeeds == pool.rounds.all(rules => rules.points is not none)
-  claim if succeeds { identical(result.pool, pool) }
+  claim if succeeds {
+    identical(result.appraisal.pool, pool) and result.cost is none
+  }
 
   // No other way to fill in the sheet has a higher expected score.
   claim if succeeds {
     every rival: Sheet {
       if fills(pool.bracket, rival.picks, rival.champion) {
-        expected_score(pool, rival.picks).is_at_most(expected_score(pool, result.sheet.picks))
+        expected_score(pool, rival.picks)
+          .is_at_most(expected_score(pool, result.appraisal.sheet.picks))
       }
     }
   }
 
-  claim if succeeds { advances_no_loser(result.sheet.picks) }
+  claim if succeeds { advances_no_loser(result.appraisal.sheet.picks) }
 
   stakes = Stakes(pool)
   proof stakes_follow_results(pool, stakes)
@@ -51,28 +47,26 @@ pub fn Advice.new(pool: Pool) -> Advice {
     higher_score_is_better(pool, stakes, rival, best)
   }
 
-  Advice { sheet: best, stakes, pool: proof_only(pool) }
+  Advice { appraisal: Appraisal(best, pool, stakes), cost: none }
 }
 
-// The best sheet for a chosen champion, and how far its expected score is below the best of all.
-pub data Backing { advice: Advice, cost: Fraction }
-
-pub fn Backing.new(pool: Pool, name: Str) -> Backing {
+pub fn Advice.for_champion(pool: Pool, name: Str) -> Advice {
   // Any team that's still in can be chosen, whatever its chance.
   claim succeeds
     == (pool.teams.find(name) is some(team)
       and not has_lost(pool.bracket, team)
       and pool.rounds.all(rules => rules.points is not none))
   claim if succeeds {
-    identical(result.advice.pool, pool) and pool.teams.find(name) == result.advice.sheet.champion
+    identical(result.appraisal.pool, pool)
+      and pool.teams.find(name) == result.appraisal.sheet.champion
   }
 
   // No other sheet with that champion has a higher expected score.
   claim if succeeds {
     every rival: Sheet {
-      if fills(pool.bracket, rival.picks, result.advice.sheet.champion) {
+      if fills(pool.bracket, rival.picks, result.appraisal.sheet.champion) {
         expected_score(pool, rival.picks)
-          .is_at_most(expected_score(pool, result.advice.sheet.picks))
+          .is_at_most(expected_score(pool, result.appraisal.sheet.picks))
       }
     }
   }
@@ -80,12 +74,13 @@ pub fn Backing.new(pool: Pool, name: Str) -> Backing {
   // The sheet's expected score and the cost add up to exactly the best sheet's.
   claim if succeeds {
     Advice(pool) returns best
-      and expected_score(pool, result.advice.sheet.picks)
-        .plus(result.cost.value())
-        .equals(expected_score(pool, best.sheet.picks))
+      and result.cost is some(cost)
+      and expected_score(pool, result.appraisal.sheet.picks)
+        .plus(cost.value())
+        .equals(expected_score(pool, best.appraisal.sheet.picks))
   }
 
-  claim if succeeds { advances_no_loser(result.advice.sheet.picks) }
+  claim if succeeds { advances_no_loser(result.appraisal.sheet.picks) }
 
   champion = pool.teams.find(name) else fail Refused { why: teams.unknown(name) }
 
@@ -94,91 +89,18 @@ pub fn Backing.new(pool: Pool, name: Str) -> Backing {
     fail Refused { why: "{pool.teams.name(champion)} can't be the champion: it's been knocked out" }
   }
 
-  best = Advice(pool)
+  best = Advice(pool).appraisal
   proof stakes_follow_results(pool, best.stakes)
-  backed = sheet.best_with(pool.bracket, best.stakes, champion)
-  proof sheet.losers_stay_out(pool.bracket, backed.picks, champion)
+  chosen = sheet.best_with(pool.bracket, best.stakes, champion)
+  proof sheet.losers_stay_out(pool.bracket, chosen.picks, champion)
   prove every rival: Sheet {
     if fills(pool.bracket, rival.picks, champion) {
-      expected_score(pool, rival.picks).is_at_most(expected_score(pool, backed.picks))
+      expected_score(pool, rival.picks).is_at_most(expected_score(pool, chosen.picks))
     }
   } by {
-    higher_score_is_better(pool, best.stakes, Sheet { ..rival, champion }, backed)
+    higher_score_is_better(pool, best.stakes, Sheet { ..rival, champion }, chosen)
   }
 
-  cost = best.lead_over(backed)
-  Backing { advice: Advice { sheet: backed, stakes: take best.stakes, pool: best.pool }, cost }
-}
-
-// How much more this sheet is expected to score than one that's no better.
-fn Advice.lead_over(self, other: Sheet) -> Fraction {
-  proved require fills(@pool.bracket, other.picks, other.champion)
-  proved require expected_score(@pool, other.picks).is_at_most(expected_score(@pool, @sheet.picks))
-  claim expected_score(@pool, other.picks)
-    .plus(result.value())
-    .equals(expected_score(@pool, @sheet.picks))
-
-  // The difference is never below zero.
-  claim never panics
-
-  spec ours = expected_score(@pool, @sheet.picks)
-  spec theirs = expected_score(@pool, other.picks)
-
-  // Both scores are out of the same whole, so it's enough to subtract their tops.
-  our_top = @score().top
-  their_top = expectation_of(other, @pool, @stakes).top
-  proof ratio.order(theirs, ours, their_top.value(), our_top.value(), @stakes.whole.value())
-  top = our_top.checked_sub(their_top) else panic("the other sheet scores no more")
-  proof ratio.subtract(ours, theirs, our_top.value(), their_top.value(), @stakes.whole.value())
-  Fraction { top, bottom: @stakes.whole }
-}
-
-pub fn Advice.score(self) -> Fraction {
-  claim result.is_exactly(expected_score(@pool, @sheet.picks))
-
-  expectation_of(@sheet, @pool, @stakes)
-}
-
-pub fn Advice.prospect(self, pick: Pick) -> Prospect {
-  proved require @sheet.picks.has(pick)
-  claim result.chance.is_exactly(
-    gets_to(@pool.bracket, @pool.estimates, pick.round + 1, pick.winner)
-  )
-  claim result.points.is_exactly(worth(@pool, pick.round, pick.winner))
-  claim never panics
-
-  proof sheet.losers_stay_out(@pool.bracket, @sheet.picks, @sheet.champion)
-  prospect_of(pick, @pool, @stakes)
-}
-
-// A pick that the results rule out has no chance and no points.
-pub fn prospect_of(pick: Pick, pool: ProofOnly<Pool>, stakes: Stakes) -> Prospect {
-  proved require stakes.are_for(pool)
-  claim result.points.is_exactly(worth(pool, pick.round, pick.winner))
-  claim if can_win(pool.bracket, pick.round, pick.winner) {
-    result.chance.is_exactly(gets_to(pool.bracket, pool.estimates, pick.round + 1, pick.winner))
-  } else {
-    result.chance.top.value() == 0 and result.points.top.value() == 0
-  }
-
-  stake = stakes.of(pick.round, pick.winner)
-  Prospect {
-    chance: stake.chance else Fraction(0),
-    points: Fraction { top: stake.points, bottom: stakes.whole },
-  }
-}
-
-pub fn expectation_of(filled: Sheet, pool: ProofOnly<Pool>, stakes: Stakes) -> Fraction {
-  proved require stakes.are_for(pool) and fills(pool.bracket, filled.picks, filled.champion)
-  claim result.is_exactly(expected_score(pool, filled.picks)) and result.bottom == stakes.whole
-
-  var top = nat(0)
-  for at, pick in filled.picks {
-    invariant top.value() == score_of(filled.picks[..at], stakes)
-
-    top = top.add(stakes.of(pick.round, pick.winner).points)
-  }
-
-  proof score_is_expected(pool, stakes, filled)
-  Fraction { top, bottom: stakes.whole }
+  cost = best.lead_over(chosen)
+  Advice { appraisal: best.with_sheet(chosen), cost }
 }

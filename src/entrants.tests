@@ -101,14 +101,18 @@ test "a line is accepted just when the model has it as a way to fill in the brac
 test "the line for the best sheet reads back as that sheet" (sample: Sample) {
   text = Model(sample).text()
   parsed = pool.parse(text)
-  best = Advice(parsed).sheet
-  expect pool.parse("{text}[sheets]\n{report.picks_line(parsed)}").entrants
-    == [Entrant { name: "Best", sheet: best }]
+  best = Advice(parsed)
+  expect pool.parse("{text}[sheets]\n{report.picks_line(parsed, best)}").entrants
+    == [Entrant { name: "Best", sheet: best.appraisal.sheet }]
 }
 
 test "a sheet of any length that's among the results is told where it goes" (sample: Sample) {
   text = Model(sample).text()
-  expect pool.parse(text + report.picks_line(pool.parse(text))) fails Mistake { line, message }
+  parsed = pool.parse(text)
+  expect pool.parse(text + report.picks_line(parsed, Advice(parsed))) fails Mistake {
+    line,
+    message,
+  }
     and line == text.count("\n") + 1
     and message.contains("a sheet goes under [sheets]")
 }

@@ -2,6 +2,8 @@
 import cli
 import io
 import system
+import ./advice { Advice }
+import ./appraisal { Appraisal }
 import ./bracket { Extent }
 import ./forecast { Forecast }
 import ./pool
@@ -69,7 +71,7 @@ fn run(options: Options) {
     :meetings(file) => report.meetings(load(file.path()), style)
     :picks(file, given) => picks(load(file.path()), given, style)
     :standings(file) => report.standings(load(file.path()), style)
-    :sheet(file, name) => report.entrants_sheet(load(file.path()), name, style)
+    :sheet(file, name) => entrants_sheet(load(file.path()), name, style)
     :result(file, winner, loser, given) => {
       entered = save_result(file.path(), winner, loser, if given.series { :series } else { :game })
       io.write_stdout("{entered.summary}\n\n") catch e { fail cut_short(options.command, e) }
@@ -81,12 +83,16 @@ fn run(options: Options) {
 }
 
 fn picks(loaded: pool.Pool, given: PicksOptions, style: report.Style) -> Text {
-  match given.champion {
-    none if given.line => report.picks_line(loaded)
-    none => report.picks(loaded, style)
-    some(name) if given.line => report.picks_line_for(loaded, name)
-    some(name) => report.picks_for(loaded, name, style)
+  advice = match given.champion {
+    none => Advice(loaded)
+    some(name) => Advice.for_champion(loaded, name)
   }
+
+  if given.line { report.picks_line(loaded, advice) } else { report.picks(loaded, advice, style) }
+}
+
+fn entrants_sheet(loaded: pool.Pool, name: Str, style: report.Style) -> Text {
+  report.sheet_table(loaded, Appraisal.of_entrant(loaded, name), style)
 }
 
 fn cut_short(command: Command, cause: io.Error) -> OutputLost {

@@ -26,12 +26,11 @@ fn report_damaged(text: Str, index: Int, new_byte: u8?) {
   if new_byte is some(byte) { input[index] = byte } else { input.truncate(index) }
   _ = tasks.isolated(limits: tasks.Limits { cpu: :total(1s), memory: 1 << 28 }, () => {
     parsed = pool.parse(input.utf8_lossy()) catch _ { return 0 }
-    var reports =
-      parsed.entrants.map(entrant => report.entrants_sheet(parsed, entrant.name, :exact))
+    var reports = parsed.entrants.map(entrant => entrants_sheet(parsed, entrant.name, :exact))
     if not parsed.entrants.is_empty() { reports.push(report.standings(parsed, :rounded)) }
 
     // The damage may have left a round without points.
-    reports.push(report.picks(parsed, :exact) catch _ { "" })
+    reports.push(report.picks(parsed, Advice(parsed), :exact) catch _ { "" })
     reports.push(report.odds(parsed, :exact))
     reports.push(report.meetings(parsed, :rounded))
     reports.sum(shown => shown.size)

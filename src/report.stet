@@ -1,13 +1,12 @@
 // Prints each command's answer. Other modules work out the numbers and their order, and this one
 // only names, rounds and lays them out. It has no claims, so all that it does is only tested.
 import unicode
-import ./advice { Advice, Backing, Prospect, expectation_of, prospect_of }
-import ./bracket { Team }
+import ./advice { Advice }
+import ./appraisal { Appraisal }
 import ./forecast
 import ./fraction { Fraction }
 import ./pool { Pool }
-import ./sheet { Pick, Sheet }
-import ./stakes { Stakes }
+import ./sheet { by_round }
 import ./standings
 import ./team_odds
 
@@ -75,42 +74,11 @@ pub fn meetings(pool: Pool, style: Style) -> Text {
   style.table(rows, text_columns: 3)
 }
 
-pub fn picks(pool: Pool, style: Style) -> Text { advice_table(pool, Advice(pool), style) }
-
-pub fn picks_for(pool: Pool, champion: Str, style: Style) -> Text {
-  backing = Backing(pool, champion)
-  "{advice_table(pool, backing.advice, style)}Cost of this champion: {style.points(backing.cost)}\n"
-}
-
-fn advice_table(pool: Pool, best: Advice, style: Style) -> Text {
-  lines = sheet.by_round(best.sheet.picks).map(pick => (pick, best.prospect(pick)))
-  sheet_table(pool, lines, best.sheet.champion, best.score(), style)
-}
-
-pub fn entrants_sheet(pool: Pool, name: Str, style: Style) -> Text {
-  entrant = pool.entrant_called(name)
-  stakes = Stakes(pool)
-  scored: ProofOnly<Pool> = proof_only(pool)
-  lines = sheet.by_round(entrant.sheet.picks).map(pick => (pick, prospect_of(pick, scored, stakes)))
-  sheet_table(
-    pool,
-    lines,
-    entrant.sheet.champion,
-    expectation_of(entrant.sheet, scored, stakes),
-    style,
-  )
-}
-
 // A sheet, with each pick's chance of being right and the points that it's expected to earn.
-fn sheet_table(
-  pool: Pool,
-  lines: [(Pick, Prospect)],
-  champion: Team,
-  score: Fraction,
-  style: Style,
-) -> Text {
+pub fn sheet_table(pool: Pool, appraisal: Appraisal, style: Style) -> Text {
   var rows: List<List<Text>> = [["Round", "Pick", "Over", "Chance", "Points"]]
-  for (pick, prospect) in lines {
+  for pick in by_round(appraisal.sheet.picks) {
+    prospect = appraisal.prospect(pick)
     rows.push([
       pool.rounds[pick.round].name,
       pool.teams.name(pick.winner),
@@ -121,20 +89,22 @@ fn sheet_table(
   }
 
   listed = style.table(rows, text_columns: 3)
-  "{listed}\nChampion: {pool.teams.name(champion)}\nExpected score: {style.points(score)}\n"
+  champion = pool.teams.name(appraisal.sheet.champion)
+  "{listed}\nChampion: {champion}\nExpected score: {style.points(appraisal.score())}\n"
 }
 
-// The best sheet, as a line for [sheets].
-pub fn picks_line(pool: Pool) -> Text { sheet_line(pool, "Best", Advice(pool).sheet) }
-
-pub fn picks_line_for(pool: Pool, champion: Str) -> Text {
-  backed = Backing(pool, champion).advice.sheet
-  sheet_line(pool, "Best for {pool.teams.name(backed.champion)}", backed)
+pub fn picks(pool: Pool, advice: Advice, style: Style) -> Text {
+  shown = sheet_table(pool, advice.appraisal, style)
+  cost = advice.cost else return shown
+  "{shown}Cost of this champion: {style.points(cost)}\n"
 }
 
-fn sheet_line(pool: Pool, entrant: Str, filled: Sheet) -> Text {
-  winners = sheet.by_round(filled.picks).map(pick => pool.teams.name(pick.winner))
-  "{entrant}, {winners.join(", ")}\n"
+// The recommended sheet, as a line for [sheets].
+pub fn picks_line(pool: Pool, advice: Advice) -> Text {
+  filled = advice.appraisal.sheet
+  name = if advice.cost is none { "Best" } else { "Best for {pool.teams.name(filled.champion)}" }
+  winners = by_round(filled.picks).map(pick => pool.teams.name(pick.winner))
+  "{name}, {winners.join(", ")}\n"
 }
 
 pub fn standings(pool: Pool, style: Style) -> Text {

@@ -1,4 +1,4 @@
-import ./advice { expectation_of }
+import ./appraisal { expectation_of }
 import ./fraction { Fraction }
 import ./model { Model, Outcome, Sample, certain, nobody }
 import ./pool

@@ -1,7 +1,7 @@
 // Where each entrant stands in the pool.
 part proofs/standings
 
-import ./advice { expectation_of, expected_score }
+import ./appraisal { expectation_of, expected_score }
 import ./bracket { Bracket, is_finish_of }
 import ./card { Card, points_are_kept, total_is_earned }
 import ./fraction { Fraction }

@@ -6,21 +6,6 @@ proof fn stakes_follow_results(pool: Pool, stakes: Stakes) {
   claim follow_results(pool.bracket, stakes)
 }
 
-proof fn score_is_expected(pool: Pool, stakes: Stakes, filled: Sheet) {
-  require stakes.are_for(pool), fills(pool.bracket, filled.picks, filled.champion)
-  claim expected_score(pool, filled.picks)
-    .amounts_to(score_of(filled.picks, stakes), stakes.whole.value())
-
-  sheet.losers_stay_out(pool.bracket, filled.picks, filled.champion)
-  whole = stakes.whole.value()
-
-  ratio.add_up(
-    filled.picks.map(pick => worth(pool, pick.round, pick.winner)),
-    filled.picks.map(pick => points_for(stakes, pick.round, pick.winner)),
-    whole,
-  )
-}
-
 proof fn higher_score_is_better(pool: Pool, stakes: Stakes, rival: Sheet, best: Sheet) {
   require stakes.are_for(pool), fills(pool.bracket, best.picks, best.champion)
   claim if fills(pool.bracket, rival.picks, rival.champion)
