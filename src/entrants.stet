@@ -37,10 +37,7 @@ pub fn read(rows: [Row], teams: Teams, rules: [Rules], bracket: Bracket) -> List
   for row in rows {
     name = row.cells[0]
     if name.is_empty() { fail row.mistake("a sheet starts with its entrant's name") }
-    if name.chars.any(letter => letter.is_unsafe_to_print()) {
-      fail row.mistake("an entrant's name can't hold a control character")
-    }
-
+    row.check_printable_name("an entrant's")
     if not names.add(name_key(name)) { fail row.mistake("{name} is in [sheets] twice") }
     entrants.push(read_entrant(row, teams, rules, bracket))
   }

@@ -9,7 +9,7 @@ import ./rounds { Rules }
 import ./sections { Mistake, Row, Section }
 import ./sheet { fills }
 import ./teams { Teams }
-import ./words { single_spaced }
+import ./words { is_keyword, single_spaced }
 
 pub type Pool {
   pub readonly teams: Teams,
@@ -212,9 +212,8 @@ fn Pool.read_result(edit self, row: Row) {
   usage = `expected a result such as "Owls, beat, Foxes" or "Owls, knocked out, Foxes", `
     + "and a sheet goes under [sheets]"
   [winner, middle, loser] = row.cells else fail row.mistake(usage)
-  word = single_spaced(middle)
-  extent = Extent.all.first_where(known => word.equals_no_case_ascii(verb(known)))
-    else fail row.mistake(usage)
+  extent =
+    Extent.all.first_where(known => is_keyword(middle, verb(known))) else fail row.mistake(usage)
   _ = @record(@result_of(winner, loser, extent)) catch refused { fail row.mistake(refused.why) }
 }
 

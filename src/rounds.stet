@@ -3,7 +3,7 @@ import ./fraction { Fraction }
 import ./sections { Mistake, Row }
 import ./series { WinsNeeded }
 import ./teams { Teams }
-import ./words { single_spaced }
+import ./words { is_keyword, single_spaced }
 
 // A mistyped length would otherwise look like a hang.
 const max_games = 99
@@ -51,7 +51,7 @@ const ordered_names: List<Text> = ["Quarterfinal", "Semifinal", "Final"]
 fn check_order(rows: [Row]) {
   var latest = 0
   for row in rows {
-    stage = ordered_names.find_where(name => row.cells[0].equals_no_case_ascii(name)) else continue
+    stage = ordered_names.find_where(name => is_keyword(row.cells[0], name)) else continue
     if stage < latest {
       order = "{ordered_names[stage]} comes before {ordered_names[latest]}"
       fail row.mistake("{order}, so list [rounds] from the first round to the last")
@@ -81,9 +81,7 @@ fn read_round(row: Row, teams: Teams) -> Rules {
     fail row.mistake("{usage} (a round's name can't start with \"{setting.label.trim()}\")")
   }
 
-  if name.chars.any(letter => letter.is_unsafe_to_print()) {
-    fail row.mistake("a round's name can't hold a control character")
-  }
+  row.check_printable_name("a round's")
 
   var rules = Rules { name }, seen = List<Setting>()
   for cell in row.cells[1..] {

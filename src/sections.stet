@@ -1,5 +1,6 @@
 // Splits a pool's file into sections, rows and cells.
 import unicode
+import ./words { is_keyword }
 
 pub type Section = bracket | rounds | chances | results | sheets
 
@@ -14,6 +15,13 @@ pub fn Mistake.describe(self) -> Text {
 }
 
 pub fn Row.mistake(self, message: Str) -> Mistake { Mistake { line: @line, message } }
+
+// The first cell is a name that will be printed. `whose` starts the message, as in "a team's".
+pub fn Row.check_printable_name(self, whose: Str) {
+  if @cells[0].chars.any(letter => letter.is_unsafe_to_print()) {
+    fail @mistake("{whose} name can't hold a control character")
+  }
+}
 
 // A section may appear more than once, and then its rows carry on.
 pub data Sections { rows: List<Row>, last: Section? }
@@ -69,7 +77,7 @@ fn cells_of(line: Str) -> List<Text> {
 }
 
 fn heading(cell: Str) -> Section? {
-  Section.all.first_where(section => cell.equals_no_case_ascii("[{section.name}]"))
+  Section.all.first_where(section => is_keyword(cell, "[{section.name}]"))
 }
 
 fn unknown_heading(section: Section?) -> Text {

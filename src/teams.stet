@@ -1,7 +1,8 @@
 // Reads the [bracket] section: who's playing, and where the byes are.
+import unicode
 import ./bracket { Team, teams_in }
 import ./sections { Mistake, Row }
-import ./words { name_key }
+import ./words { is_keyword, name_key }
 
 pub type Seed = Int where it >= 1
 
@@ -39,7 +40,12 @@ pub fn Teams.named_in(self, row: Row, name: Str) -> Team {
   @find(name) else fail row.mistake(unknown(name))
 }
 
-pub fn is_bye(name: Str) -> Bool { name_key(name) == "bye" }
+// A cell has been trimmed, but a name on the command line hasn't.
+pub fn is_bye(name: Str) -> Bool {
+  claim result == unicode.trim(name).equals_no_case_ascii("bye")
+
+  is_keyword(unicode.trim(name), "bye")
+}
 
 // Says why a name leads to no team.
 pub fn unknown(name: Str) -> Text {
@@ -59,7 +65,7 @@ pub fn Teams.round_count(self) -> Size {
 // Each row is a slot, which holds a bye or else the team that the row names.
 pub spec fn Teams.are_listed_in(self, rows: [Row]) -> Bool {
   @slots.size == rows.size and every slot, row in rows {
-    @slots[slot] == not row.cells[0].equals_no_case_ascii("bye")
+    @slots[slot] == not unicode.trim(row.cells[0]).equals_no_case_ascii("bye")
       and if @slots[slot] {
         @listings.get(teams_in(@slots[..slot]))?.name == row.cells[0]
       }
@@ -73,7 +79,7 @@ pub fn read(rows: [Row]) -> Teams {
   for slot, row in rows {
     invariant teams.are_listed_in(rows[..slot])
 
-    if row.cells[0].equals_no_case_ascii("bye") { teams.slots.push(false) } else { teams.add(row) }
+    if is_bye(row.cells[0]) { teams.slots.push(false) } else { teams.add(row) }
   }
 
   if teams.count() < 2 {
@@ -96,10 +102,7 @@ fn Teams.add(edit self, row: Row) {
     fail row.mistake("expected a team, and then its seed if it has one, as in: Owls, 1")
   }
 
-  if name.chars.any(letter => letter.is_unsafe_to_print()) {
-    fail row.mistake("a team's name can't hold a control character")
-  }
-
+  row.check_printable_name("a team's")
   if @find(name) is not none { fail row.mistake("{name} is in the bracket twice") }
 
   var seed: Seed? = none
