@@ -3,7 +3,7 @@ import ./fraction { Fraction }
 import ./sections { Mistake, Row }
 import ./series { WinsNeeded }
 import ./teams { Teams }
-import ./words { is_keyword, single_spaced }
+import ./words { after_keyword, is_keyword, single_spaced }
 
 // A mistyped length would otherwise look like a hang.
 const max_games = 99
@@ -16,11 +16,12 @@ pub data Rules {
   per_seed: Fraction = Fraction(0),  // a further bonus, for each place between the two seeds
 }
 
-table Setting | label: Str {
-  best_of     | "best of "
-  points      | "points "
-  upset       | "upset "
-  per_seed    | "per seed "
+// In a cell, a setting is its keyword, a space and a value.
+table Setting | keyword: Str {
+  best_of     | "best of"
+  points      | "points"
+  upset       | "upset"
+  per_seed    | "per seed"
 }
 
 // With no rows, every match is a single game.
@@ -70,31 +71,39 @@ fn usual_name(round: Int, count: Int) -> Text {
   }
 }
 
+// The order of these steps decides which of a line's mistakes is reported.
 fn read_round(row: Row, teams: Teams) -> Rules {
   claim if succeeds { 2 * result.wins_needed - 1 <= max_games }
 
-  // Otherwise a line with no name would silently lose its first setting.
+  check_name(row)
+  (rules, given) = read_settings(row)
+  check_for_missing_comma(row, given)
+  check_seeds(row, rules, teams)
+  rules
+}
+
+// A line with no name would otherwise silently lose its first setting.
+fn check_name(row: Row) {
   name = row.cells[0]
   usage = "a round's line starts with its name, as in: Final, best of 3, points 4"
   if name.is_empty() { fail row.mistake(usage) }
-  if setting_of(name) is some(setting) {
-    fail row.mistake("{usage} (a round's name can't start with \"{setting.label.trim()}\")")
+  if setting_of(name) is some((setting, _)) {
+    fail row.mistake("{usage} (a round's name can't start with \"{setting.keyword}\")")
   }
 
   row.check_printable_name("a round's")
+}
 
-  var rules = Rules { name }, seen = List<Setting>()
+// Returns the round's rules, and the settings that the cells after its name give.
+fn read_settings(row: Row) -> (Rules, List<Setting>) {
+  var rules = Rules { name: row.cells[0] }, given = List<Setting>()
   for cell in row.cells[1..] {
     if cell.is_empty() { continue }
-    setting = setting_of(cell)
+    (setting, value) = setting_of(cell)
       else fail row.mistake("expected best of N, points N, upset N or per seed N, not \"{cell}\"")
-    if seen.has(setting) {
-      fail row.mistake("\"{setting.label.trim()}\" is given twice")
-    }
+    if given.has(setting) { fail row.mistake("\"{setting.keyword}\" is given twice") }
 
-    seen.push(setting)
-
-    value = copy single_spaced(cell)[setting.label.size..].trim()
+    given.push(setting)
     match setting {
       :best_of => rules.wins_needed = wins_needed(row, value)
       :points => rules.points = amount(row, value)
@@ -103,33 +112,40 @@ fn read_round(row: Row, teams: Teams) -> Rules {
     }
   }
 
-  // A comma that's missing would silently lose a setting too.
+  (rules, given)
+}
+
+// A setting that has run into the name would silently be lost, unless a cell gives it too.
+fn check_for_missing_comma(row: Row, given: [Setting]) {
   for setting in Setting.all {
-    if setting.is_in(name) and not seen.has(setting) {
-      label = setting.label.trim()
+    if setting.is_in(row.cells[0]) and not given.has(setting) {
       fail row.mistake(
-        "\"{label}\" is part of this round's name, so give it its own cell, after a comma"
+        "\"{setting.keyword}\" is part of this round's name, so give it its own cell, after a comma"
       )
     }
   }
+}
 
+fn check_seeds(row: Row, rules: Rules, teams: Teams) {
   has_bonus = not rules.upset.top.is_zero() or not rules.per_seed.top.is_zero()
   if has_bonus and teams.listings.first_where(listing => listing.seed is none) is some(unseeded) {
     fail row.mistake("an upset bonus needs every team's seed, and {unseeded.name} has none")
   }
-
-  rules
 }
 
-fn setting_of(cell: Str) -> Setting? {
-  plain = single_spaced(cell).lower_ascii()
-  Setting.all.first_where(setting => plain.starts_with(setting.label))
+// The setting that a cell starts with, and its value.
+fn setting_of(cell: Str) -> (Setting, Text)? {
+  for setting in Setting.all {
+    if after_keyword(cell, setting.keyword) is some(value) { return (setting, value) }
+  }
+
+  none
 }
 
-// The name has this setting's label and then a number, as in "Final (best-of-5)".
+// The name has this setting's keyword, a space or a dash, and a number, as in "Final (best-of-5)".
 fn Setting.is_in(self, name: Str) -> Bool {
   plain = single_spaced(name).lower_ascii().replace("-", " ")
-  plain.split_text(@label).list()[1..].any(rest => {
+  plain.split_text("{@keyword} ").list()[1..].any(rest => {
     rest.trim().trim_prefix(".").get(0) is some(first) and first.is_digit()
   })
 }

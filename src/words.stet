@@ -32,6 +32,14 @@ pub fn is_keyword(cell: Str, keyword: Str) -> Bool {
   single_spaced(cell).equals_no_case_ascii(keyword)
 }
 
+// If the cell starts with this keyword and then a space, returns the rest.
+pub fn after_keyword(cell: Str, keyword: Str) -> Text? {
+  plain = single_spaced(cell)
+  start = "{keyword} "
+  if not plain.lower_ascii().starts_with(start.lower_ascii()) { return none }
+  copy plain[start.size..].trim()
+}
+
 test single_spaced {
   ""                            => ""
   "Red Sox"                     => "Red Sox"
@@ -43,4 +51,10 @@ test is_keyword {
   "Knocked \u{a0}OUT", "knocked out" => true
   "knockedout", "knocked out"        => false
   "\u{fb01}nal", "Final"             => false
+}
+
+test after_keyword {
+  "Best  OF\u{a0}Five", "best of" => "Five"
+  "best of", "best of"            => none
+  "pointsé 2", "points"           => none
 }
