@@ -6,7 +6,7 @@ import ./bracket {
 import ./entrants { Entrant }
 import ./estimates { Estimates }
 import ./rounds { Rules }
-import ./sections { Mistake, Row, Section }
+import ./sections { Mistake, Row, Section, Sections }
 import ./sheet { fills }
 import ./teams { Teams }
 import ./words { is_keyword, single_spaced }
@@ -17,7 +17,6 @@ pub type Pool {
   pub readonly estimates: Estimates,
   pub readonly bracket: Bracket,
   pub readonly entrants: List<Entrant>,
-  ends_in_results: Bool,
 }
   // The bracket has just the teams that were read, each in its slot, whatever results are entered.
   claim @bracket.first() == 0 and @bracket.end() == @teams.count()
@@ -81,7 +80,10 @@ pub fn parse(text: Str) -> Pool {
       and after_rows(drawn, result.teams, file.rows_of(:results)) == result.bracket
   }
 
-  file = sections.split(text)
+  read(sections.split(text))
+}
+
+fn read(file: Sections) -> Pool {
   chance_rows = file.rows_of(:chances)
 
   // This comes first, or a bracket of Bye and one other team would only be called too small.
@@ -99,7 +101,6 @@ pub fn parse(text: Str) -> Pool {
     estimates: chances,
     bracket: drawn,
     entrants: people,
-    ends_in_results: file.last == :results,
   }
 
   pool.read_results(file.rows_of(:results))
@@ -165,16 +166,16 @@ pub fn enter(text: Str, winner: Str, loser: Str, extent: Extent) -> Entered {
       and result.text == text + addition(text, file.last, before.teams, real)
   }
 
-  var pool = parse(text)
+  file = sections.split(text)
+  var pool = read(file)
   real = pool.result_of(winner, loser, extent)
   score = pool.record(real)
 
   newline = if text.contains("\r\n") { "\r\n" } else { "\n" }
   var added = ""
   if not text.ends_with("\n") { added += newline }
-  if not pool.ends_in_results { added += "{newline}[results]{newline}" }
+  if file.last != :results { added += "{newline}[results]{newline}" }
   added += "{pool.teams.name(real.winner)}, {verb(extent)}, {pool.teams.name(real.loser)}{newline}"
-  pool.ends_in_results = true
 
   summary = pool.summarize(real, score)
   Entered { pool, text: "{text}{added}", summary }
