@@ -26,7 +26,8 @@ pub type Pool {
   // Each entrant has a pick for each match, between the teams that their sheet sent there.
   claim every entrant in @entrants { fills(@bracket, entrant.sheet.picks, entrant.sheet.champion) }
 
-  // No series is longer than 99 games. All odds, and all that's saved, come from a Pool.
+  // No series is longer than 99 games. All odds, and all that's saved, come from a Pool. This says
+  // 99, as README.md does, so that it fails if `max_games` in rounds.stet is raised.
   claim every rules in @rounds { 2 * rules.wins_needed - 1 <= 99 }
 
 // A result that can't be entered, or a question that the pool has no answer to.

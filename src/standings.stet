@@ -12,7 +12,8 @@ import ./scoring { can_be_first, earned, is_first }
 import ./sheet { Pick }
 import ./stakes { Stakes }
 
-// With more matches left than this, there are too many ways of finishing to try them all.
+// With more matches left than this, there are too many ways of finishing to try them all. The
+// claims below say 15, as README.md does, so that they fail if this is changed.
 pub const max_matches_left = 15
 
 pub type Win = not_shown | out | chance(Fraction)

@@ -27,7 +27,7 @@ def run(command):
 def follow_examples(ending):
     """Any file that an example adds to is first given this ending."""
     for command, shown in EXAMPLES:
-        for name in re.findall(r"(?:>>|tee -a) (\S+)", command):
+        for name in re.findall(r">> (\S+)", command):
             Path(name).write_bytes(Path(name).read_bytes().rstrip() + ending.encode())
         printed = run(command)
         assert printed == shown, f"after {ending!r}, {command}\ngave\n{printed}\nand not\n{shown}"
