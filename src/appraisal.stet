@@ -100,7 +100,9 @@ pub fn Appraisal.lead_over(self, other: Sheet) -> Fraction {
 pub fn expectation_of(filled: Sheet, pool: ProofOnly<Pool>, stakes: Stakes) -> Fraction {
   proved require stakes.are_for(pool) and fills(pool.bracket, filled.picks, filled.champion)
   claim result.is_exactly(expected_score(pool, filled.picks)) and result.bottom == stakes.whole
+  claim never panics
 
+  proof sheet.losers_stay_out(pool.bracket, filled.picks, filled.champion)
   var top = nat(0)
   for at, pick in filled.picks {
     invariant top.value() == score_of(filled.picks[..at], stakes)
