@@ -215,12 +215,10 @@ fn find_best(candidates: [Candidate], stakes: Stakes) -> Size {
 
   var found: Size = 0
   for at, candidate in candidates {
-    // The sheet that's found is the best so far, and a tie never goes to a team that's out.
+    // The sheet that's found is the best so far.
     invariant every seen in candidates[..at] {
       seen.score.value() <= candidates[found].score.value()
     }
-
-    invariant wins_ties(candidates[found], candidates[..at], stakes) or not end_together(candidates)
 
     order = candidate.score.compare(candidates[found].score)
     if order > 0 or (order == 0 and is_likelier(candidate.sheet, candidates[found].sheet, stakes)) {

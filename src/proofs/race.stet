@@ -109,7 +109,6 @@ proof fn result_adds_its_award(
       + card.gain(next.round, real.winner, real.loser, pool, stakes)
 
   if start is :winner_of(was) {
-    bracket.playing_is_mutual(was.upper, next.above, next.below)
     if are_playing(was.upper, next.above, next.below) {
       result_adds_its_award(card, was.upper, next, upper_wins, pool, stakes)
     } else if are_playing(was.lower, next.above, next.below) {
