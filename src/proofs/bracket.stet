@@ -165,7 +165,7 @@ pub proof fn fixture_splits_finishes(finish: Bracket, start: Bracket, next: Fixt
   }
 }
 
-pub proof fn playing_is_mutual(bracket: Bracket, one: Team, other: Team) {
+proof fn playing_is_mutual(bracket: Bracket, one: Team, other: Team) {
   claim are_playing(bracket, one, other) == are_playing(bracket, other, one)
 }
 
