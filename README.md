@@ -1,12 +1,64 @@
 # knockout
 
-Works out every team's exact chance of reaching each round of a knockout bracket, with byes and
-best-of-several series, and fills in the prediction sheet with the highest expected score. It
-also scores the entrants' sheets, and says who can still win the pool.
+This command is for the organizer of a prediction pool. You give it a knockout bracket, and your
+estimate of each team's chance against every other. It works out each team's exact chance of
+reaching each round, and fills in the prediction sheet with the highest expected score. As you enter
+the real results, it updates the odds, scores the entrants' sheets, and says who can still win the
+pool.
 
-Build it with `stet release -o out/knockout`, and try it on a copy of [example.txt](example.txt):
+## From a pool file to the standings
+Build the command with `stet release -o out/knockout`. A pool is one text file, so start with a copy
+of [example.txt](example.txt):
 
     $ cp example.txt cup.txt
+    $ cat cup.txt
+    # The office table tennis cup.
+
+    [bracket]
+    # From top to bottom: team, seed. Neighbors meet first.
+    Owls, 1
+    bye
+    Hares, 4
+    Otters, 5
+    Foxes, 2
+    bye
+    Badgers, 3
+    Moles, 6
+
+    [rounds]
+    Quarterfinal, points 1, upset 1
+    Semifinal, best of 3, points 2, per seed 0.5
+    Final, best of 5, points 4
+
+    [chances]
+    # The chance that the row's team wins one game against the column's.
+    vs,      Foxes, Badgers, Hares, Otters, Moles
+    Owls,    55%,   60%,     2/3,   70%,    80%
+    Foxes,   -,     50%,     60%,   65%,    75%
+    Badgers, -,     -,       55%,   60%,    70%
+    Hares,   -,     -,       -,     55%,    60%
+    Otters,  -,     -,       -,     -,      55%
+
+Six teams play in this cup, and the top two seeds skip the first round. The semifinals and the final
+are series. A right pick earns its round's points, and in the first two rounds it earns a bonus if
+it's an upset. [The pool file](#the-pool-file) explains each section.
+
+### The odds
+`odds` prints each team's chance of reaching each round, and of winning the title:
+
+    $ out/knockout odds cup.txt
+    Team     Semifinal  Final  Title
+    Owls          100%  76.0%  48.7%
+    Foxes         100%  60.3%  29.0%
+    Badgers      70.0%  35.0%  13.7%
+    Hares        55.0%  14.3%   5.2%
+    Otters       45.0%   9.7%   2.7%
+    Moles        30.0%   4.7%   0.6%
+
+### The picks
+`picks` prints the best sheet, with each pick's chance of being right and the points that it's
+expected to earn. Here the upset bonus makes Otters a better pick than Hares:
+
     $ out/knockout picks cup.txt
     Round         Pick     Over     Chance  Points
     Quarterfinal  Otters   Hares     45.0%    0.90
@@ -17,6 +69,11 @@ Build it with `stet release -o out/knockout`, and try it on a copy of [example.t
 
     Champion: Owls
     Expected score: 6.28
+
+### A result
+When a game has been played, give `result` its winner and then its loser. That adds a line to the
+file, and prints the new odds:
+
     $ out/knockout result cup.txt Otters Hares
     Quarterfinal: Otters knocked out Hares.
 
@@ -28,22 +85,69 @@ Build it with `stet release -o out/knockout`, and try it on a copy of [example.t
     Moles        30.0%   4.7%   0.6%
     Hares          out    out    out
 
+A result is refused unless both teams have reached the same match, and that match isn't over. To
+undo a result, delete its line.
+
+### The standings
+An entrant is a person who has handed in a sheet. Add a line for each one, with their name and then
+their picks, in the order that `picks` prints the matches. This `printf` starts a new line and
+repeats the heading, so it works however the file ends:
+
+    $ printf '\n[sheets]\n%s\n' "Ann, Hares, Badgers, Owls, Foxes, Owls" >> cup.txt
+    $ printf '\n[sheets]\n%s\n' "Bob, Otters, Moles, Otters, Moles, Otters" >> cup.txt
+    $ printf '\n[sheets]\n%s\n' "Cy, Otters, Badgers, Owls, Badgers, Badgers" >> cup.txt
+    $ printf '\n[sheets]\n%s\n' "Dee, Hares, Moles, Hares, Foxes, Hares" >> cup.txt
+    $ out/knockout standings cup.txt
+    Rank  Entrant  Champion  Points  Expected   Most    Win
+    1     Cy       Badgers     2.00      5.70  11.50  40.2%
+    1     Bob      Otters      2.00      3.89  16.00  22.1%
+    3     Ann      Owls        0.00      5.48   9.00  35.6%
+    3     Dee      Hares       0.00      1.81   4.00   2.0%
+
+- **Rank** goes by Points, and equal Points share a rank. Within one, higher Expected comes first,
+  and then the file's order.
+- **Points** is what the matches that are over have earned. An unfinished series has earned nothing.
+- **Expected** is the expected final score.
+- **Most** is the highest final score that any one way of finishing gives the sheet.
+- **Win** is the chance of finishing with the highest score. Entrants who tie share that outcome's
+  chance equally. It's `out` if no way of finishing leaves the entrant first, alone or tied.
+
+A way of finishing is any that agrees with the results, even if its chance was given as zero. So an
+entrant who needs such a way has a Win of 0%, and isn't `out`.
+
+## The commands
 | Command | What it does |
 |-|-|
 | `odds FILE` | Prints each team's chance of reaching each round, and of the title. |
 | `meetings FILE` | Prints who may meet whom in the matches that aren't over, and how likely that is. |
-| `picks FILE` | Prints the best sheet, with each pick's chance of being right and its expected points. With `--line`, it prints just a line for `[sheets]`, with the name `Best`. |
+| `picks FILE` | Prints the best sheet, given the results so far. With `--line`, it prints just a line for `[sheets]`, with the name `Best`. |
 | `picks FILE --champion TEAM` | Prints the best sheet on which that team wins the final, and what that choice costs. |
-| `standings FILE` | Prints each entrant's rank and points, and who can still win. |
-| `sheet FILE NAME` | Prints an entrant's sheet, as `picks` prints the best one. |
 | `result FILE WINNER LOSER` | Adds one game to the file, and prints the new odds. With `--series`, it adds a whole series. |
+| `standings FILE` | Prints each entrant's rank and points, and who can still win. It's refused if there are no sheets. |
+| `sheet FILE NAME` | Prints an entrant's sheet, as `picks` prints the best one. It's refused if nobody has that name. |
 
-`--exact` prints fractions in place of rounded numbers. The exit code is 1 for a mistake in the file
-or a refusal, and 2 for a wrong command line or a file that can't be read or locked. Neither
-changes the file. It's 3 if the save or the output failed, and then the file may have the result.
+With `--exact`, any of them prints fractions in place of rounded numbers.
 
-## A champion of your choice
-Name the champion, and the rest is filled in as well as it can be:
+The exit code is 1 for a mistake in the file or a refusal, and 2 for a wrong command line or a file
+that can't be read or locked. Neither changes the file. It's 3 if the save or the output failed.
+
+### One entrant's sheet
+`sheet` shows where an entrant's expected score comes from:
+
+    $ out/knockout sheet cup.txt ann
+    Round         Pick     Over     Chance  Points
+    Quarterfinal  Hares    Otters       0%    0.00
+    Quarterfinal  Badgers  Moles     70.0%    0.70
+    Semifinal     Owls     Hares     78.4%    1.57
+    Semifinal     Foxes    Badgers   60.3%    1.21
+    Final         Owls     Foxes     50.2%    2.01
+
+    Champion: Owls
+    Expected score: 5.48
+
+### A champion of your choice
+Name the champion, and the rest is filled in as well as it can be. This uses example.txt, which has
+no results yet:
 
     $ out/knockout picks example.txt --champion Hares
     Round         Pick     Over     Chance  Points
@@ -60,50 +164,8 @@ Name the champion, and the rest is filled in as well as it can be:
     Best for Moles, Otters, Moles, Owls, Moles, Moles
 
 The cost is the best sheet's expected score less this one's, and it's rounded only after the
-subtraction. Any team that's still in can be chosen, even if its chance was given as zero. An
-unknown team is refused, and so is one that's been knocked out, whose sheet would go against a
-result. That's so with `--line` too.
-
-## From the sheets to the standings
-To go on with cup.txt from above, add a line for each entrant:
-
-    $ printf '\n[sheets]\n%s\n' "Ann, Hares, Badgers, Owls, Foxes, Owls" >> cup.txt
-    $ printf '\n[sheets]\n%s\n' "Bob, Otters, Moles, Otters, Moles, Otters" >> cup.txt
-    $ printf '\n[sheets]\n%s\n' "Cy, Otters, Badgers, Owls, Badgers, Badgers" >> cup.txt
-    $ printf '\n[sheets]\n%s\n' "Dee, Hares, Moles, Hares, Foxes, Hares" >> cup.txt
-    $ out/knockout standings cup.txt
-    Rank  Entrant  Champion  Points  Expected   Most    Win
-    1     Cy       Badgers     2.00      5.70  11.50  40.2%
-    1     Bob      Otters      2.00      3.89  16.00  22.1%
-    3     Ann      Owls        0.00      5.48   9.00  35.6%
-    3     Dee      Hares       0.00      1.81   4.00   2.0%
-    $ out/knockout sheet cup.txt ann
-    Round         Pick     Over     Chance  Points
-    Quarterfinal  Hares    Otters       0%    0.00
-    Quarterfinal  Badgers  Moles     70.0%    0.70
-    Semifinal     Owls     Hares     78.4%    1.57
-    Semifinal     Foxes    Badgers   60.3%    1.21
-    Final         Owls     Foxes     50.2%    2.01
-
-    Champion: Owls
-    Expected score: 5.48
-
-- **Rank** goes by Points, and equal Points share a rank. Within one, higher Expected comes first,
-  and then the file's order.
-- **Points** is what the matches that are over have earned. An unfinished series has earned nothing.
-- **Expected** is the expected final score.
-- **Most** is the highest final score that any one way of finishing gives the sheet.
-- **Win** is the chance of finishing with the highest score. Entrants who tie share that outcome's
-  chance equally. It's `out` if no way of finishing leaves the entrant first, alone or tied. The
-  column is shown once at most 15 matches are left.
-
-A way of finishing is any that agrees with the results, even if its chance was given as zero. So an
-entrant who needs such a way has a Win of 0%, and isn't `out`. `standings` is refused if there are
-no sheets, and `sheet` if nobody has that name.
-
-That `printf` starts a new line and repeats the heading, so it works however the file ends. **Don't
-hold the file open, as `cat >> cup.txt` does, while `result` runs.** `result` replaces the file, so
-whatever you type after that is lost.
+subtraction. Any team that's still in can be chosen, even if its chance was given as zero. A team
+that's unknown or has been knocked out is refused, with `--line` too.
 
 ### Trying the best sheet
 Every line of `[sheets]` is an entrant. So the `Best` line from `picks --line` counts as an entrant
@@ -121,132 +183,104 @@ too, and it knows the results so far, which the real entrants didn't. Try it onl
 
 Ann is `out` here only because of `Best`. In the real pool, she has 35.6%.
 
-## The file
-It's plain text in sections, with commas between cells. Case doesn't matter, and a line that starts
-with `#` is a comment. But in `[bracket]` and `[sheets]`, a line that starts with `#` and then at
-once a digit from 0 to 9 is refused, so that `#1 Duke` or `#1 Fan` isn't left out. A space after the
-`#` makes it a comment. The rule goes no further: `#Sales` is read as a comment.
+## The pool file
+The file is plain text in sections, with commas between cells. Case doesn't matter, and a line that
+starts with `#` is a comment. A line ends at a line feed, a carriage return, or the two together,
+and a file may mix them.
 
-A line ends at a line feed, a carriage return, or the two together, and a file may mix them.
-
-Inside a cell, or a name on the command line, a run of spaces of any kind, such as a pasted no-break
-space, counts as one ordinary space. Names that differ only in that way are one name, which is
-printed and saved as the line that lists it spells it.
-
-- **`[bracket]`** lists the slots from top to bottom: 2, 4, 8 or any other power of two. Each is
-  `bye`, or a team and its seed, as in `Owls, 1`. Only upset bonuses, and names that start with
-  `[`, need seeds.
-- **`[rounds]`** has a line for each round, from the first round to the last: its name, and then any
-  of the settings below. Rounds called exactly `Quarterfinal`, `Semifinal` or `Final`, in any case,
-  must come in that order. No other name is checked. Without this section, every match is a single
-  game.
-  - `best of 5` makes it a series, of at most 99 games.
+- **`[bracket]`** lists the slots from top to bottom. Each is `bye`, or a team and its seed, as in
+  `Owls, 1`. Seeds are optional unless a round has an upset bonus.
+- **`[rounds]`** has a line for each round, from the first round to the last. Each gives the round's
+  name, and then any of the settings below. Without this section, every match is a single game.
+  - `best of 5` makes each match a series.
   - `points 2` is what a right pick earns. `picks`, `standings` and `sheet` need it for every round.
-  - `upset 1` is a bonus if the pick beats a team with a better seed.
+  - `upset 1` is a bonus if the pick beats a team with a better seed, which is a lower number.
   - `per seed 0.5` adds to that bonus for each place between the two seeds.
 - **`[chances]`** is a table of the chance that the row's team wins one game against the column's,
   as `60%`, `0.6` or `3/5`. Each pair is needed only once, so other cells may be blank or `-`.
 - **`[results]`** has lines such as `Owls, beat, Foxes` for a game and `Owls, knocked out, Foxes`
-  for a whole series. `result` writes these. To undo one, delete its line.
+  for a whole series. `result` writes these.
 - **`[sheets]`** has a line for each entrant: a name, and then the winner of every match, in the
-  order that `picks` prints them. A bye has no pick. Each pick is one of the two teams that the sheet
-  sent to that match, and may go against the results.
+  order that `picks` prints them. A bye has no pick. Each pick is one of the two teams that the
+  sheet sent to that match, and may go against the results.
 
-A team's name can't start with `#`, or hold a comma or a control character. It can't be `bye`, in any
-case, which is an empty slot even if it has a seed. A name that starts with `[` needs a seed, as in
-`[IT] Owls, 1`, or it's read as a heading.
+## Limits and warnings
+### Entering results and sheets
+- **Don't hold the file open, as `cat >> cup.txt` does, while `result` runs.** `result` replaces the
+  file, so whatever you type after that is lost.
+- In a series, a game that's entered twice counts as two games. After exit code 3, the file may have
+  the result, so look before you enter it again.
+- A `Best` line in the real pool changes the real entrants' chances, so
+  [try it on a copy](#trying-the-best-sheet).
 
-A round's name can't start with `best of`, `points`, `upset` or `per seed` and then a space. So
-`Best of the West` and `Upset Saturday` are refused, since they can't be told from a line with no
-name, such as `best of five`. `Final best of 5` is refused for its missing comma, but
-`Final best of five` is just a name, and doesn't make the round a series.
+### Size and speed
+- A bracket has 2, 4, 8 or any other power of two slots, so fill it up with byes.
+- A series is the best of an odd number of games, and of at most 99.
+- The standings show Win once at most 15 matches are left.
+- Exact numbers get long. With chances such as 62.5%, 64 teams take a few hundredths of a second,
+  and 1,024 teams in best-of-seven series take from 4 to 30 seconds, depending on the command.
+- The standings for 68 teams, 500 sheets and 15 matches left take about a second, or two with series
+  of 99 games. If every pair's chance in those series also has its own nine-digit denominator, they
+  take about 16 seconds.
 
-An entrant's name can't be blank or another entrant's, start with `#`, or hold a comma or a control
-character. It may be a team's name, or `Bye`.
+### Names
+- No name can be blank, start with `#`, or hold a comma or a control character. In `[bracket]` and
+  `[sheets]`, a line that starts with `#` and then at once a digit from 0 to 9 is refused, so that
+  `#1 Duke` or `#1 Fan` isn't left out. A space after the `#` makes it a comment. The rule goes no
+  further, so `#Sales` is read as a comment.
+- Inside a cell, or a name on the command line, a run of spaces of any kind, such as a pasted
+  no-break space, counts as one ordinary space. Names that differ only in that way or in case are
+  one name, which is printed and saved as the line that lists it spells it.
+- A team can't be called `bye`, in any case, which is an empty slot even if it has a seed. A team
+  whose name starts with `[` needs a seed, as in `[IT] Owls, 1`, or its line is read as a heading.
+- An entrant can't have another entrant's name, but may have a team's, or be called `Bye`.
+- Rounds called exactly `Quarterfinal`, `Semifinal` or `Final`, in any case, must come in that
+  order. The order of other names isn't checked.
+- A round's name can't start with `best of`, `points`, `upset` or `per seed` and then a space. So
+  `Best of the West` and `Upset Saturday` are refused, since they can't be told from a line with no
+  name, such as `best of five`. `Final best of 5` is refused for its missing comma, but
+  `Final best of five` is just a name, and doesn't make the round a series.
 
-Exact numbers get long. With chances such as 62.5%, 64 teams take a few hundredths of a second, and
-1,024 teams in best-of-seven series take from 4 to 30 seconds, depending on the command. The
-standings for 68 teams, 500 sheets and 15 matches left take about a second, or two with series of 99
-games. If every pair's chance in those series also has its own nine-digit denominator, it's about 16.
+## What's proved, and what's only tested
+The working out is proved, for every pool and in any run that finishes. The proofs take Stet's own
+libraries, such as its big numbers, as given. Reading the file's text and printing the answers are
+only tested. So no proof would notice a misread chance, seed, series length or number of points, or
+a line that's taken for a comment.
 
-## What's proved, and what's tested
-The rules below are proved for every pool, in any run that finishes. The proofs cover the working
-out, and take Stet's own libraries, such as its big numbers, as given. Reading the file's text and
-printing the answers are only tested. So no proof would notice a misread chance, seed, series length
-or number of points, or a line that's taken for a comment.
+### Proved
+- **The bracket** has just the listed teams, and two of them can meet only in the round that their
+  slots lead to. No series has more than 99 games.
+- **The odds** are what you get by playing out every game from the score so far, as
+  [src/chances.stet](src/chances.stet) defines. The title chances add up to exactly one, and a team
+  that's been knocked out has none.
+- **A result** is accepted just when the file has no mistake, both teams have reached the same
+  match, and that match isn't over. It can knock out only its loser. `result` saves all that was in
+  the file, a heading if it needs one, and the new line. It succeeds only if it has saved, and no
+  other command changes a file.
+- **Every sheet** has one pick for each match, and never advances a team that it picked to lose. Its
+  expected points are those that [src/scoring.stet](src/scoring.stet) defines.
+- **The recommended sheet** never goes against a result, and no other has a higher expected score.
+  With `--champion`, it's the best of those that have your champion, and its expected score and the
+  cost add up to exactly the best sheet's.
+- **The standings** give each entrant the Points that their sheet has earned. No way of finishing
+  leaves them below Points or above Most, and some way reaches Most. The Win chances add up to
+  exactly one, and an entrant is out just when no way of finishing leaves them first, alone or tied.
 
-**The bracket**
-- It has just the teams in `[bracket]`. Any two of them can meet only in the round that their slots
-  lead to, and no result moves a team. No two teams share a name, and a name finds its own team.
-- No pool that's accepted has a series of more than 99 games.
+### Only tested
+- Reading is only tested. That includes which spellings are the same name, which match each pick in
+  a line of `[sheets]` is for, accepting a sound file, and refusing one for its names or its rounds.
+- So is printing, with its names, rounding, order of rows and messages, and the handling of
+  `picks`'s options and `sheet`'s name.
+- Four answers are only tested: each entrant's own Win chance, the ranks, the list that `meetings`
+  prints, and which sheet is picked when several score the same.
+- Tests check that the lines from `result` and `picks --line` read back as they were meant, and that
+  the odds that `result` prints include its result. They also check that a crash, or a second
+  `result` at the same time, doesn't damage the file or lose a saved result.
 
-**The odds**
-- Each chance in `[chances]` is used for its row's team against its column's.
-- `odds` has one row for each team. The rows' title chances add up to exactly one, and a team that's
-  been knocked out has none.
-- Each chance in a row is what you get by playing out every game of every series, from the score so
-  far and against each rival that's still in. [src/chances.stet](src/chances.stet) defines that.
+The tests run the examples on this page, and compare the program with simpler models on random
+pools. Two more rules are checked on every run: no chance is above one, and putting fractions over a
+common denominator loses nothing. If either were false, the command would stop rather than print a
+wrong number.
 
-**Results**
-- If the file has no mistake, a result is accepted when both teams have reached the same match and
-  that match isn't over. Otherwise it's refused. Each line of `[results]` has to pass the same test.
-- Each line of `[results]` counts once, for its winner and in its own match. It can knock out only its
-  loser. In a series, two lines for the same game count as two games.
-- The text that `result` saves is all that was in the file, and then the line for that winner and
-  loser. A line break or a heading may come between them. No other command changes a file.
-- `result` succeeds only if it has saved, and reports the save before it works out the new odds.
-
-**The picks**
-- The sheet has one pick for each match, between the teams that it sent there. It never advances a
-  team that it picked to lose, and never goes against a result.
-- A pick's chance is that of its team winning that match, whoever it meets there. Its expected points
-  include any upset bonus, as [src/scoring.stet](src/scoring.stet) defines, and the picks' expected
-  points add up to the sheet's expected score.
-- Without `--champion`, no other sheet has a higher expected score.
-- With it, the sheet has your champion, and no other sheet with that champion has a higher expected
-  score. If every round has points, any team that's still in can be chosen, and no other.
-- The cost is never below zero. Add it to the sheet's expected score, and you get exactly the best
-  sheet's.
-
-**The sheets and the standings**
-- Each line of `[sheets]` that's accepted gives one sheet, with that line's name and picks. Which
-  match each pick in the line is for is only tested.
-- An entrant's sheet has one pick for each match, between the teams that it sent there, and never
-  advances a team that it picked to lose. A result changes no sheet.
-- Its picks' chances and expected points are worked out as the best sheet's are, and both are zero
-  for a pick that the results rule out.
-- The standings have one row for each entrant. Points is what that sheet has earned, and Expected is
-  the sum of what its picks are worth, as [src/scoring.stet](src/scoring.stet) defines them.
-- No way of finishing leaves an entrant below Points or above Most, and some way reaches Most.
-- Win is worked out once at most 15 matches are left, and the Win chances add up to exactly one. An
-  entrant is out if no way of finishing leaves them first, alone or tied, and only then. Each
-  entrant's own chance, with ties shared, is only tested.
-
-**Only tested**
-- Splitting the file into lines, sections, comments and cells, and reading its numbers, its seeds
-  and `[rounds]`.
-- Which spellings count as the same name. Neither the spaces between words nor the kind of line end
-  changes an answer.
-- A sound file is accepted, and one that leaves out a pair's chance or lists `#1 Duke` is refused.
-  So is one that asks for more than 99 games, or has `Final` above `Semifinal`.
-- A sound sheet is accepted, and a name that an entrant can't have is refused. `sheet` finds the
-  entrant that it's asked for, and the line that `picks --line` prints reads back as the best sheet.
-- The ranks in the standings.
-- The line that `result` adds reads back as the same result, and the odds that it prints include it.
-- The list that `meetings` prints, which multiplies two proved chances for each pair.
-- Printing: the names beside the numbers, the order of rows, rounding, lowest terms, the word `out`,
-  and the sentence in which `result` says who won, in which round and by what score.
-- The words of each refusal, and its line number.
-- Which sheet is picked when several score the same. Choosing the best sheet's own champion gives
-  that very sheet.
-- `picks` acts on the options that it's given, and names a chosen champion's line after that team.
-- The examples above print what's shown, and add their sheets however the file ends.
-- A crash or a second `result` at the same time doesn't damage the file or lose a saved result.
-
-The tests compare the program with three simpler models. One lists every way that a tournament of
-eight slots can go. Another, in Python, checks every printed cell for random pools of up to 32 slots
-and series of up to nine games, and their standings if at most seven matches are left. A third checks
-Points, Most and Win for 68 teams, 500 sheets and 15 matches left.
-
-**Checked on every run.** No chance is above one, and putting fractions over a common denominator
-loses nothing. If either were false, the command would stop rather than print a wrong number.
+To run the proofs and the tests yourself, use `stet prove --thorough` and
+`stet test --thorough --scripts`. [NOTES.md](NOTES.md) has the finer rules.
